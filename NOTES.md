@@ -1,0 +1,14 @@
+# Notes
+
+## Open questions
+- SPEC.md doesn't say whether a larger order gets more batter. Here every dosa is one ladleful, so a larger one has to be thinner.
+- It doesn't say how a game ends. Here a breakfast is six orders, customers wait as long as it takes, and nothing is saved.
+
+## Rules that must always hold
+1. Spreading never makes or loses batter. It moves in whole units, and stays on the griddle.
+2. Only set batter tears, and only when I push it too hard. A lifted ladle touches nothing.
+3. My dosa's size is that of its largest connected piece. What's torn off doesn't count.
+4. Each cell browns by its own thickness and heat. Thinner or hotter is never slower.
+5. Each dosa leaves a cool patch, and the next one sets and browns more slowly there.
+6. Every dosa that I serve is shown as I made it, and judged once, against its own order.
+7. One good spiral can fill any order, and a puddle can't.
