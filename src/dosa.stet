@@ -1,0 +1,46 @@
+// One ladleful of batter on the griddle, and every way that it can move.
+import ./batter { Cell, Units, ladleful }
+import ./grid { Side, Spot }
+
+pub type Dosa { pub readonly cells: List<Cell> } where cells.size == grid.spot_count
+  // No batter is ever made or lost.
+  claim total(@cells) == ladleful
+  // None of it leaves the griddle.
+  claim is_within_rim(@cells)
+
+spec fn total(cells: [Cell]) -> Int { cells.sum(cell => cell.wet + cell.set) }
+
+spec fn is_within_rim(cells: [Cell]) -> Bool {
+  cells.size == grid.spot_count
+    and every spot in 0..grid.spot_count { grid.is_on_griddle(spot) or cells[spot].depth() == 0 }
+}
+
+// A heap on one spot has run out into a puddle after settling this many times.
+const pouring_steps = 100
+
+// Returns a puddle in the middle of the griddle.
+pub fn Dosa.pour() -> Dosa {
+  var cells = List.filled(grid.spot_count, Cell {})
+  cells[grid.center].wet = ladleful
+  var dosa = Dosa { cells }
+  for _ in 0..pouring_steps { dosa.settle() }
+  dosa
+}
+
+// Lets batter that's heaped too high run a little way, equally to each side.
+pub fn Dosa.settle(edit self) {
+  for spot in grid.spots {
+    share = @cells[spot].overflow() / Side.all.size
+    if share == 0 { continue }
+    for side in Side.all { @move_wet(spot, side, share) }
+  }
+}
+
+// The griddle's rim holds back batter that would go over it.
+fn Dosa.move_wet(edit self, from: Spot, side: Side, amount: Units) {
+  require amount <= @cells[from].wet
+
+  to = grid.neighbor(from, side) else return
+  @cells[from].wet -= amount
+  @cells[to].wet += amount
+}

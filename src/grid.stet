@@ -1,0 +1,54 @@
+// The square grid that the round griddle lies on. Each spot is one centimeter across.
+
+pub const radius = 21
+pub const width = 2 * radius + 1
+pub const spot_count = width * width
+
+// A position on the grid, counted row by row from the top left.
+pub type Spot = Int where 0 <= it < spot_count
+
+pub const center: Spot = spot_count / 2
+
+// Returns how far a spot is to the right of the center, and how far below it.
+pub fn offset(spot: Spot) -> (Int, Int) { (spot % width - radius, spot / width - radius) }
+
+pub fn distance_squared(spot: Spot) -> Int {
+  (x, y) = offset(spot)
+  x * x + y * y
+}
+
+// The extra half centimeter of radius keeps single spots from sticking out of the rim.
+pub fn is_on_griddle(spot: Spot) -> Bool { distance_squared(spot) <= radius * (radius + 1) }
+
+// Returns the spot at this offset from the center, or none if that's off the griddle.
+pub fn spot_at(x: Int, y: Int) -> Spot? {
+  claim if result is some(found) { is_on_griddle(found) and offset(found) == (x, y) }
+
+  if not (-radius <= x <= radius and -radius <= y <= radius) { return none }
+  spot = (y + radius) * width + x + radius
+  if is_on_griddle(spot) { spot } else { none }
+}
+
+pub table Side | x: Int | y: Int {
+  left         | -1     | 0
+  right        | 1      | 0
+  above        | 0      | -1
+  below        | 0      | 1
+}
+
+pub fn neighbor(spot: Spot, side: Side) -> Spot? {
+  (x, y) = offset(spot)
+  spot_at(x + side.x, y + side.y)
+}
+
+// Every spot on the griddle, from the center outward.
+pub const spots: List<Spot> = spots_from_center()
+
+fn spots_from_center() -> List<Spot> {
+  var found = List<Spot>()
+  for spot in 0..spot_count {
+    if is_on_griddle(spot) { found.push(spot) }
+  }
+
+  found.sorted_by(spot => distance_squared(spot))
+}
