@@ -1,4 +1,5 @@
-// The batter on one spot of the griddle.
+// The batter on one spot of the griddle, and how it cooks.
+import ./heat { Heat, boiling, degree }
 
 // Every dosa is made from this many units, which is 90 ml.
 pub const ladleful = 9000
@@ -9,10 +10,28 @@ pub type Units = Int where 0 <= it <= ladleful
 // Wet batter holds its shape up to this depth, and runs when it's any deeper.
 const standing_depth = 60
 
+// Wet batter takes in the iron's heat above boiling at each tick. This much of it sets one unit.
+const heat_to_set = 800 * degree
+pub type Warmth = Int where 0 <= it < heat_to_set
+
+// Nothing browns on iron that's cooler than this.
+const browning_heat = 120 * degree
+
+// Batter browns as if it were this much deeper, so that a film doesn't burn in an instant.
+const crust = 8
+
+// Browning runs from white at 0 to black at 100 shades, and is kept in finer steps than that.
+pub const shade = 18_000
+const black = 100 * shade
+pub type Browning = Int where 0 <= it <= black
+
 pub data Cell {
   wet: Units = 0,
   // The layer that has cooked firm, under the wet batter.
   set: Units = 0,
+  // The heat that has gone toward setting the next unit.
+  warmth: Warmth = 0,
+  browning: Browning = 0,
 }
 
 pub fn Cell.depth(self) -> Int { @wet + @set }
@@ -21,3 +40,39 @@ pub fn Cell.depth(self) -> Int { @wet + @set }
 pub fn Cell.wet_above(self, height: Size) -> Units { min(@wet, max(@depth() - height, 0)) }
 
 pub fn Cell.overflow(self) -> Units { @wet_above(standing_depth) }
+
+// Returns this cell after one tick on iron that's this hot.
+pub fn Cell.cooked(self, iron: Heat) -> Cell {
+  claim result.wet + result.set == @wet + @set
+
+  // Nothing ever uncooks.
+  claim result.set >= @set and result.browning >= @browning
+
+  var cell = self
+  if @set > 0 {
+    cell.browning = min(@browning + browning_rate(@depth(), iron), black)
+  }
+
+  if @wet > 0 {
+    warmth = @warmth + iron - boiling
+    cell.warmth = warmth % heat_to_set
+    if warmth >= heat_to_set {
+      cell.wet -= 1
+      cell.set += 1
+    }
+  }
+
+  cell
+}
+
+fn browning_rate(depth: Size, iron: Heat) -> Size { searing_heat(iron) / (depth + crust) }
+
+fn searing_heat(iron: Heat) -> Size { max(iron - browning_heat, 0) }
+
+pub proof fn thinner_or_hotter_is_never_slower(a: Cell, a_iron: Heat, b: Cell, b_iron: Heat) {
+  require a.set > 0, a.depth() <= b.depth() <= ladleful, a_iron >= b_iron, a.browning >= b.browning
+
+  claim a.cooked(a_iron).browning >= b.cooked(b_iron).browning
+
+  quotient_bound(searing_heat(a_iron), a.depth() + crust, browning_rate(b.depth(), b_iron))
+}

@@ -1,6 +1,7 @@
 // One ladleful of batter on the griddle, and every way that it can move.
 import ./batter { Cell, Units, ladleful }
 import ./grid { Side, Spot }
+import ./heat { Heat }
 
 pub type Dosa { pub readonly cells: List<Cell> } where cells.size == grid.spot_count
   // No batter is ever made or lost.
@@ -25,6 +26,16 @@ pub fn Dosa.pour() -> Dosa {
   var dosa = Dosa { cells }
   for _ in 0..pouring_steps { dosa.settle() }
   dosa
+}
+
+// Cooks for one tick, given the iron's heat at each spot.
+pub fn Dosa.cook(edit self, iron: [Heat]) {
+  require iron.size == grid.spot_count
+
+  // Each cell cooks by its own batter and its own heat, and by nothing else.
+  claim every spot in 0..grid.spot_count { @cells[spot] == (old @cells)[spot].cooked(iron[spot]) }
+
+  for spot in 0..grid.spot_count { @cells[spot] = @cells[spot].cooked(iron[spot]) }
 }
 
 // Lets batter that's heaped too high run a little way, equally to each side.
