@@ -1,0 +1,38 @@
+import ./dosa { Dosa }
+
+fn Griddle.cook_puddle(edit self, seconds: Int) -> Dosa {
+  var puddle = Dosa.pour()
+  for _ in 0..seconds * ticks_per_second {
+    puddle.cook(@iron)
+    @tick_under(puddle.cells)
+  }
+
+  puddle
+}
+
+fn Griddle.degrees_lost(self, x: Int) -> Int {
+  spot = grid.spot_at(x, 0) else panic("that's off the griddle")
+  (burner_heat(spot) - @iron[spot]) / degree
+}
+
+test "a dosa leaves a cool patch of its own size, which fades" {
+  var griddle = Griddle.new()
+  _ = griddle.cook_puddle(15)
+  expect griddle.degrees_lost(0) > 50 and griddle.degrees_lost(14) < 3
+
+  for _ in 0..5 * ticks_per_second { griddle.tick_bare() }
+  expect 30 < griddle.degrees_lost(0) < 50
+
+  for _ in 0..55 * ticks_per_second { griddle.tick_bare() }
+  expect griddle.degrees_lost(0) < 3
+}
+
+test "the next dosa sets and browns more slowly on the cool patch" {
+  var griddle = Griddle.new()
+  first = griddle.cook_puddle(8)
+  second = griddle.cook_puddle(8)
+  for spot in grid.spots.filter(spot => grid.distance_squared(spot) <= 36) {
+    expect second.cells[spot].set < first.cells[spot].set
+    expect second.cells[spot].browning < first.cells[spot].browning
+  }
+}
