@@ -1,0 +1,86 @@
+// The ladle, which circles by itself at the reach and pressure that the player chooses.
+import math { tau }
+import ./grid { Spot }
+
+// `gap` is the depth of batter that's left under the middle of the ladle.
+pub table Pressure | gap: Size {
+  light            | 20
+  steady           | 14
+  firm             | 10
+  hard             | 7
+}
+
+// A step is under a centimeter even at full reach, so the ladle never skips a spot.
+const steps_per_turn = 144
+pub const steps_per_tick = 4
+type Angle = Int where 0 <= it < steps_per_turn
+
+// The ladle glides in or out by one notch at each step.
+const notches_per_cm = 16
+const max_reach = 18 * notches_per_cm
+type Reach = Int where 0 <= it <= max_reach
+
+// A held key repeats faster than the ladle glides. This stops it soon after the key is let go.
+const max_lead = 3 * notches_per_cm
+
+// The radius of the part that touches the batter, in centimeters.
+pub const bowl_radius = 3.2
+
+// The bowl is round, so it leaves a ridge between one turn and the next.
+const bowl_curve = 1.2
+
+pub type Ladle {
+  angle: Angle = 0,
+  reach: Reach = 0,
+  // The reach that it's gliding toward.
+  aim: Reach = 0,
+  pub readonly pressure: Pressure = :light,
+  pub readonly is_lifted: Bool = false,
+}
+
+pub type Adjustment = widen | narrow | press_harder | ease_off | lift_or_lower
+
+// A spot that's under the ladle, and how high the bowl is above the iron there.
+pub data Contact { spot: Spot, clearance: Size }
+
+pub fn Ladle.new() -> Ladle { Ladle {} }
+
+pub fn Ladle.adjust(edit self, adjustment: Adjustment) {
+  match adjustment {
+    :widen => @aim_at(@aim + notches_per_cm)
+    :narrow => @aim_at(@aim - notches_per_cm)
+    :press_harder => @pressure = Pressure.all.get(Int(@pressure) + 1) else @pressure
+    :ease_off => @pressure = Pressure.all.get(Int(@pressure) - 1) else @pressure
+    :lift_or_lower => @is_lifted = not @is_lifted
+  }
+}
+
+fn Ladle.aim_at(edit self, wanted: Int) {
+  if Reach.of(wanted) is some(aim) and (aim - @reach).abs() <= max_lead { @aim = aim }
+}
+
+pub fn Ladle.step(edit self) {
+  @angle = (@angle + 1) % steps_per_turn
+  @reach += (@aim - @reach).sign()
+}
+
+pub fn Ladle.reach_cm(self) -> F64 { F64(@reach) / F64(notches_per_cm) }
+
+// Returns how far the middle of the bowl is to the right of the griddle's center, and below it.
+pub fn Ladle.position(self) -> (F64, F64) {
+  radians = tau * F64(@angle) / F64(steps_per_turn)
+  (@reach_cm() * radians.cos(), @reach_cm() * radians.sin())
+}
+
+// Returns the spots that it touches, starting with the nearest to the griddle's center.
+pub fn Ladle.contacts(self) -> List<Contact> {
+  if @is_lifted { return [] }
+  (bowl_x, bowl_y) = @position()
+  grid.spots.filter_map(spot => {
+    (x, y) = grid.offset(spot)
+    squared = (F64(x) - bowl_x).powi(2) + (F64(y) - bowl_y).powi(2)
+    if squared > bowl_radius * bowl_radius { return none }
+    rise = (squared * bowl_curve).to_int() else panic("the bowl's height isn't a number")
+    some(Contact { spot, clearance: @pressure.gap + rise })
+  })
+}
