@@ -2,6 +2,7 @@
 import ./batter { Cell, Units, ladleful }
 import ./grid { Side, Spot }
 import ./heat { Heat }
+import ./ladle { Ladle }
 
 pub type Dosa { pub readonly cells: List<Cell> } where cells.size == grid.spot_count
   // No batter is ever made or lost.
@@ -44,6 +45,29 @@ pub fn Dosa.settle(edit self) {
     share = @cells[spot].overflow() / Side.all.size
     if share == 0 { continue }
     for side in Side.all { @move_wet(spot, side, share) }
+  }
+}
+
+// Squeezes out whatever wet batter doesn't fit under the ladle. The contacts come from the center
+// outward, so one call passes it all the way to the ladle's outer edge.
+pub fn Dosa.spread(edit self, ladle: Ladle) {
+  claim if ladle.is_lifted { @cells == old @cells }
+
+  for contact in ladle.contacts() {
+    @push_outward(contact.spot, @cells[contact.spot].wet_above(contact.clearance))
+  }
+}
+
+// Each side takes its share of what's still left, so rounding strands nothing.
+fn Dosa.push_outward(edit self, spot: Spot, amount: Units) {
+  var amount_left = amount, weight_left = Side.all.sum(side => grid.outwardness(spot, side))
+  for side in Side.all {
+    weight = grid.outwardness(spot, side)
+    if weight == 0 { continue }
+    share = (amount_left * weight + weight_left / 2) / weight_left
+    @move_wet(spot, side, share)
+    amount_left -= share
+    weight_left -= weight
   }
 }
 

@@ -6,3 +6,44 @@ test "a ladleful runs out into a round puddle, about 14 cm across" {
     if grid.distance_squared(spot) >= 8 * 8 { expect dosa.cells[spot].wet == 0 }
   }
 }
+
+// Circles outward at 3 cm a turn, with no heat to hurry it.
+fn Dosa.spiral(edit self, presses: Int, reach: Int) {
+  var ladle = Ladle.new()
+  for _ in 0..presses { ladle.adjust(:press_harder) }
+  for centimeter in 0..reach + 3 {
+    if centimeter < reach { ladle.adjust(:widen) }
+    for _ in 0..48 {
+      ladle.step()
+      @spread(ladle)
+    }
+
+    @settle()
+  }
+}
+
+fn Dosa.area(self) -> Int { @cells.count(cell => cell.depth() > 0) }
+
+test "a spiral spreads the puddle into a sheet with no gaps" {
+  var dosa = Dosa.pour()
+  dosa.spiral(presses: 1, reach: 10)
+  expect dosa.cells.sum(cell => cell.wet) == 9000
+  for spot in grid.spots.filter(spot => grid.distance_squared(spot) <= 11 * 11) {
+    expect 14 <= dosa.cells[spot].wet <= 18
+  }
+}
+
+test "pressing harder makes a wider sheet" {
+  presses = each(0..3)
+  var lighter = Dosa.pour(), harder = Dosa.pour()
+  lighter.spiral(presses, reach: 18)
+  harder.spiral(presses + 1, reach: 18)
+  expect harder.area() > lighter.area() + 100
+}
+
+test "the rim holds batter back" {
+  var dosa = Dosa.pour()
+  for spot in grid.spots { dosa.push_outward(spot, dosa.cells[spot].wet) }
+  rim = grid.spots.filter(spot => grid.distance_squared(spot) > 20 * 20)
+  expect rim.sum(spot => dosa.cells[spot].wet) == 9000
+}

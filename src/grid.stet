@@ -41,6 +41,13 @@ pub fn neighbor(spot: Spot, side: Side) -> Spot? {
   spot_at(x + side.x, y + side.y)
 }
 
+// Returns how much a step to this side adds to the squared distance from the center, or 0 if it
+// leads inward. Batter that's shared out by these weights flows along a radius.
+pub fn outwardness(spot: Spot, side: Side) -> Size {
+  (x, y) = offset(spot)
+  max(2 * (x * side.x + y * side.y) + 1, 0)
+}
+
 // Every spot on the griddle, from the center outward.
 pub const spots: List<Spot> = spots_from_center()
 
