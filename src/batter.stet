@@ -32,6 +32,10 @@ pub data Cell {
   // The heat that has gone toward setting the next unit.
   warmth: Warmth = 0,
   browning: Browning = 0,
+  // Crumpled batter from a tear nearby. It lies loose, and isn't part of the sheet.
+  scraps: Units = 0,
+  // This stays true if wet batter fills the hole, which leaves a scar.
+  was_torn: Bool = false,
 }
 
 pub fn Cell.depth(self) -> Int { @wet + @set }

@@ -2,7 +2,7 @@
 import ./batter { Cell, Units, ladleful }
 import ./grid { Side, Spot }
 import ./heat { Heat }
-import ./ladle { Ladle }
+import ./ladle { Contact, Ladle }
 
 pub type Dosa { pub readonly cells: List<Cell> } where cells.size == grid.spot_count
   // No batter is ever made or lost.
@@ -10,11 +10,12 @@ pub type Dosa { pub readonly cells: List<Cell> } where cells.size == grid.spot_c
   // None of it leaves the griddle.
   claim is_within_rim(@cells)
 
-spec fn total(cells: [Cell]) -> Int { cells.sum(cell => cell.wet + cell.set) }
+spec fn total(cells: [Cell]) -> Int { cells.sum(cell => cell.wet + cell.set + cell.scraps) }
 
 spec fn is_within_rim(cells: [Cell]) -> Bool {
-  cells.size == grid.spot_count
-    and every spot in 0..grid.spot_count { grid.is_on_griddle(spot) or cells[spot].depth() == 0 }
+  cells.size == grid.spot_count and every spot in 0..grid.spot_count {
+    grid.is_on_griddle(spot) or cells[spot].depth() + cells[spot].scraps == 0
+  }
 }
 
 // A heap on one spot has run out into a puddle after settling this many times.
@@ -48,14 +49,43 @@ pub fn Dosa.settle(edit self) {
   }
 }
 
-// Squeezes out whatever wet batter doesn't fit under the ladle. The contacts come from the center
-// outward, so one call passes it all the way to the ladle's outer edge.
+// The contacts come from the center outward, so one call passes batter all the way to the ladle's
+// outer edge.
 pub fn Dosa.spread(edit self, ladle: Ladle) {
   claim if ladle.is_lifted { @cells == old @cells }
 
-  for contact in ladle.contacts() {
-    @push_outward(contact.spot, @cells[contact.spot].wet_above(contact.clearance))
+  for contact in ladle.contacts() { @press(contact) }
+}
+
+// Squeezes out the wet batter that doesn't fit under the ladle, and may tear the set batter.
+fn Dosa.press(edit self, contact: Contact) {
+  // Set batter that's pushed too hard tears, and all other set batter stays as it was.
+  claim every spot in 0..grid.spot_count {
+    if spot == contact.spot and (old @cells)[spot].set > contact.safe_depth {
+      @cells[spot].set == 0 and @cells[spot].was_torn
+    } else {
+      has_same_set_layer(@cells[spot], (old @cells)[spot])
+    }
   }
+
+  cell = @cells[contact.spot]
+  if cell.set > contact.safe_depth {
+    @tear(contact.spot)
+    @push_outward(contact.spot, cell.wet)
+  } else {
+    @push_outward(contact.spot, cell.wet_above(contact.clearance))
+  }
+}
+
+spec fn has_same_set_layer(a: Cell, b: Cell) -> Bool {
+  a.set == b.set and a.browning == b.browning and a.was_torn == b.was_torn
+}
+
+// Rips the set layer off the iron, and leaves it crumpled on the outer side of the hole.
+fn Dosa.tear(edit self, spot: Spot) {
+  cell = @cells[spot]
+  @cells[spot] = Cell { wet: cell.wet, was_torn: true }
+  @cells[grid.next_outward(spot)].scraps += cell.set + cell.scraps
 }
 
 // Each side takes its share of what's still left, so rounding strands nothing.

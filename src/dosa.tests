@@ -47,3 +47,33 @@ test "the rim holds batter back" {
   rim = grid.spots.filter(spot => grid.distance_squared(spot) > 20 * 20)
   expect rim.sum(spot => dosa.cells[spot].wet) == 9000
 }
+
+fn puddle_cooked_for(seconds: Int) -> Dosa {
+  var dosa = Dosa.pour()
+  iron = List<Heat>.filled(grid.spot_count, 200 * heat.degree)
+  for _ in 0..seconds * heat.ticks_per_second { dosa.cook(iron) }
+  dosa
+}
+
+fn Dosa.is_torn(self) -> Bool { @cells.any(cell => cell.was_torn) }
+
+test "wet batter never tears, however hard it's pressed" {
+  var dosa = Dosa.pour()
+  dosa.spiral(presses: 3, reach: 18)
+  expect not dosa.is_torn()
+}
+
+test "half-set batter bears a gentle ladle, and tears under a heavy one" {
+  presses = each(0..4)
+  var dosa = puddle_cooked_for(6)
+  dosa.spiral(presses, reach: 8)
+  expect dosa.is_torn() == (presses >= 2)
+}
+
+test "a tear leaves a hole and scraps, and all of the batter" {
+  var dosa = puddle_cooked_for(8)
+  dosa.spiral(presses: 3, reach: 0)
+  expect dosa.cells[grid.center] == Cell { was_torn: true }
+  expect dosa.cells.sum(cell => cell.scraps) == 25 * dosa.cells.count(cell => cell.was_torn)
+  expect dosa.cells.sum(cell => cell.wet + cell.set + cell.scraps) == 9000
+}

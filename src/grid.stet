@@ -48,6 +48,12 @@ pub fn outwardness(spot: Spot, side: Side) -> Size {
   max(2 * (x * side.x + y * side.y) + 1, 0)
 }
 
+// Returns the neighbor that's farthest from the center, or the spot itself if it's at the rim.
+pub fn next_outward(spot: Spot) -> Spot {
+  farthest = Side.all.max_by(side => outwardness(spot, side)) else panic("there are no sides")
+  neighbor(spot, farthest) else spot
+}
+
 // Every spot on the griddle, from the center outward.
 pub const spots: List<Spot> = spots_from_center()
 

@@ -2,12 +2,13 @@
 import math { tau }
 import ./grid { Spot }
 
-// `gap` is the depth of batter that's left under the middle of the ladle.
-pub table Pressure | gap: Size {
-  light            | 20
-  steady           | 14
-  firm             | 10
-  hard             | 7
+// `gap` is the depth of batter that's left under the middle of the ladle. `give` is how far the
+// ladle will ride up over set batter before it digs in.
+pub table Pressure | gap: Size | give: Size {
+  light            | 20        | 10
+  steady           | 14        | 6
+  firm             | 10        | 4
+  hard             | 7         | 3
 }
 
 // A step is under a centimeter even at full reach, so the ladle never skips a spot.
@@ -40,8 +41,14 @@ pub type Ladle {
 
 pub type Adjustment = widen | narrow | press_harder | ease_off | lift_or_lower
 
-// A spot that's under the ladle, and how high the bowl is above the iron there.
-pub data Contact { spot: Spot, clearance: Size }
+// A spot that's under the ladle.
+pub data Contact {
+  spot: Spot,
+  // How high the bowl is above the iron there.
+  clearance: Size,
+  // The deepest set batter that it can pass over without a tear.
+  safe_depth: Size,
+}
 
 pub fn Ladle.new() -> Ladle { Ladle {} }
 
@@ -81,6 +88,7 @@ pub fn Ladle.contacts(self) -> List<Contact> {
     squared = (F64(x) - bowl_x).powi(2) + (F64(y) - bowl_y).powi(2)
     if squared > bowl_radius * bowl_radius { return none }
     rise = (squared * bowl_curve).to_int() else panic("the bowl's height isn't a number")
-    some(Contact { spot, clearance: @pressure.gap + rise })
+    clearance = @pressure.gap + rise
+    some(Contact { spot, clearance, safe_depth: clearance + @pressure.give })
   })
 }
