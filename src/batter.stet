@@ -22,6 +22,7 @@ const crust = 8
 
 // Browning runs from white at 0 to black at 100 shades, and is kept in finer steps than that.
 pub const shade = 18_000
+const burnt = 88 * shade
 const black = 100 * shade
 pub type Browning = Int where 0 <= it <= black
 
@@ -39,6 +40,8 @@ pub data Cell {
 }
 
 pub fn Cell.depth(self) -> Int { @wet + @set }
+
+pub fn Cell.is_burnt(self) -> Bool { @browning >= burnt }
 
 // Returns how much wet batter stands higher than this above the iron.
 pub fn Cell.wet_above(self, height: Size) -> Units { min(@wet, max(@depth() - height, 0)) }
