@@ -1,0 +1,54 @@
+// The menu, and who orders what.
+import random
+
+// Each width is about what a ladleful covers at one of the ladle's pressures.
+pub table Width | centimeters: Size {
+  small         | 24
+  medium        | 28
+  large         | 32
+  giant         | 37
+}
+
+pub table Crispness | shade: Size {
+  soft              | 38
+  golden            | 54
+  crisp             | 70
+}
+
+pub table Dish | title: Str        | width: Width | crispness: Crispness {
+  kal          | "Kal dosa"        | :small       | :soft
+  benne        | "Benne dosa"      | :small       | :golden
+  home         | "Home-style dosa" | :medium      | :soft
+  plain        | "Plain dosa"      | :medium      | :golden
+  mysore       | "Mysore dosa"     | :medium      | :crisp
+  coconut      | "Coconut dosa"    | :large       | :soft
+  masala       | "Masala dosa"     | :large       | :golden
+  ghee         | "Ghee roast"      | :large       | :crisp
+  family       | "Family dosa"     | :giant       | :golden
+  paper        | "Paper dosa"      | :giant       | :crisp
+}
+
+pub data Order { customer: Text, dish: Dish }
+
+const customers: List<Text> = [
+  "Meena", "Ravi", "Lakshmi", "Imran", "Kavya", "Joseph", "Anand", "Farah", "Selvi", "Gopal",
+]
+
+// The orders get harder, but not steadily, so the last cool patch seldom fits the next dosa.
+const widths: List<Width> = [:medium, :small, :large, :medium, :large, :giant]
+pub const order_count = 6
+
+// No dish or customer comes twice.
+pub fn breakfast(edit rng: random.Rng) -> List<Order> {
+  claim result.size == order_count
+
+  var queue = copy customers, menu = Dish.all.map(dish => dish), orders = List<Order>()
+  rng.shuffle(edit queue)
+  rng.shuffle(edit menu)
+  for turn, width in widths {
+    choice = menu.find_where(dish => dish.width == width) else panic("the menu is too short")
+    orders.push(Order { customer: queue[turn], dish: menu.remove(choice) })
+  }
+
+  orders
+}

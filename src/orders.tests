@@ -1,0 +1,14 @@
+test "a breakfast has every size, more than one crispness and no repeats" (seed: u64) {
+  var rng = random.new(seed)
+  orders = breakfast(edit rng)
+  expect Set.of(orders.map(order => order.dish.width)).size == 4
+  expect Set.of(orders.map(order => order.dish.crispness)).size >= 2
+  expect Set.of(orders.map(order => order.dish)).size == 6
+  expect Set.of(orders.map(order => order.customer)).size == 6
+}
+
+test "one breakfast differs from the next" {
+  var rng = random.new(1)
+  first = breakfast(edit rng)
+  expect breakfast(edit rng) != first
+}
