@@ -1,0 +1,63 @@
+// How a customer judges a dosa. It starts at 100 points, and each fault takes some off.
+import ./measure { Measures, Percent }
+import ./orders { Dish }
+
+pub table Fault | complaint: Str                   | advice: Str {
+  small         | "Where's the rest of it?"        | "Press harder and reach farther."
+  large         | "It's hanging off my plate!"     | "Press more lightly."
+  lopsided      | "Is this a map of somewhere?"    | "Widen at an even beat."
+  lumpy         | "It's thick as an idli here."    | "Widen slowly, right to the edge."
+  torn          | "The chutney's falling through!" | "Ease off or lift when it drags."
+  pale          | "It's a little pale for me."     | "Leave it on for longer."
+  dark          | "That's crisper than I wanted."  | "Serve it sooner."
+  raw           | "This bit is still batter."      | "Thick batter needs time to set."
+  burnt         | "I didn't order charcoal."       | "Thin batter burns fast."
+}
+
+// Returns the points that this fault costs, which is 0 if the dosa doesn't have it.
+pub fn Fault.cost(self, dish: Dish, dosa: Measures) -> Int {
+  match self {
+    :small => 7 * excess(dish.width.centimeters - dosa.diameter, allowed: 1)
+    :large => 7 * excess(dosa.diameter - dish.width.centimeters, allowed: 1)
+    :lopsided => 2 * excess(100 - dosa.roundness, allowed: 2)
+    :lumpy => excess(100 - dosa.evenness, allowed: 6)
+    :torn => dosa.torn_spots.ceil_div(2)
+    :pale => 2 * excess(dish.crispness.shade - dosa.shade, allowed: shade_leeway)
+    :dark => 2 * excess(dosa.shade - dish.crispness.shade, allowed: shade_leeway)
+    :raw => 2 * excess(dosa.raw, allowed: 2)
+    // The lacy edge of a crisp dosa is expected to catch.
+    :burnt => excess(dosa.burnt, allowed: 10)
+  }
+}
+
+// How far from the ordered shade a dosa can be at no cost.
+pub const shade_leeway = 4
+
+fn excess(amount: Int, allowed: Int) -> Int { max(amount - allowed, 0) }
+
+pub fn points(dish: Dish, dosa: Measures) -> Percent {
+  max(100 - Fault.all.sum(fault => fault.cost(dish, dosa)), 0)
+}
+
+pub fn worst_fault(dish: Dish, dosa: Measures) -> Fault? {
+  worst = try Fault.all.max_by(fault => fault.cost(dish, dosa))
+  if worst.cost(dish, dosa) > 0 { worst } else { none }
+}
+
+pub const max_stars = 3
+
+pub table stars(score: Percent) -> Size {
+  90..=100 => 3
+  70..=89  => 2
+  40..=69  => 1
+  else     => 0
+}
+
+pub proof fn a_bad_dosa_never_gets_three_stars(dish: Dish, dosa: Measures) {
+  claim if stars(points(dish, dosa)) == 3 {
+    (dosa.diameter - dish.width.centimeters).abs() <= 2
+      and (dosa.shade - dish.crispness.shade).abs() < 10
+      and dosa.roundness > 90
+      and dosa.raw < 10
+  }
+}
