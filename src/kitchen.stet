@@ -1,0 +1,96 @@
+// One breakfast, from the first pour to the last plate.
+import random
+import ./dosa { Dosa }
+import ./griddle { Griddle }
+import ./ladle { Adjustment, Ladle, steps_per_tick }
+import ./measure { Measures, Percent }
+import ./orders { Order, breakfast, order_count }
+import ./verdict
+
+pub type Stage =
+  | waiting  // The griddle is bare, and warming up.
+  | cooking(Dosa)
+  | served  // The last plate is on show, and time stands still.
+
+pub data Plate { order: Order, dosa: Dosa, measures: Measures }
+
+pub fn Plate.points(self) -> Percent { verdict.points(@order.dish, @measures) }
+
+pub fn Plate.stars(self) -> Size { verdict.stars(@points()) }
+
+pub type Kitchen {
+  pub readonly orders: List<Order>,
+  pub readonly plates: List<Plate> = [],
+  pub readonly stage: Stage = :waiting,
+  pub readonly griddle: Griddle,
+  pub readonly ladle: Ladle,
+}
+  claim @orders.size == order_count
+  claim if @stage is :served {
+    1 <= @plates.size <= order_count
+  } else {
+    @plates.size < order_count
+  }
+  // Each plate goes to its own order, and no order is skipped or served twice.
+  claim every turn in 0..@plates.size { @plates[turn].order == @orders[turn] }
+
+pub fn Kitchen.new(edit rng: random.Rng) -> Kitchen {
+  Kitchen { orders: breakfast(edit rng), griddle: Griddle.new(), ladle: Ladle.new() }
+}
+
+// Returns the position of the order that's being made, or has just been served.
+pub fn Kitchen.turn(self) -> Size {
+  if @stage is :served { @plates.size - 1 } else { @plates.size }
+}
+
+pub fn Kitchen.order(self) -> Order { @orders[@turn()] }
+
+pub fn Kitchen.is_finished(self) -> Bool { @plates.size == order_count }
+
+pub fn Kitchen.pour(edit self) {
+  if @stage is :waiting { @stage = :cooking(Dosa.pour()) }
+}
+
+// The pressure can be chosen before the pour, but a spiral always starts from the middle.
+pub fn Kitchen.adjust(edit self, adjustment: Adjustment) {
+  if @stage is :cooking(_) or adjustment is :press_harder | :ease_off { @ladle.adjust(adjustment) }
+}
+
+pub fn Kitchen.tick(edit self) {
+  claim @plates == old @plates
+
+  match edit @stage {
+    :waiting => @griddle.tick_bare()
+    :cooking(dosa) => {
+      for _ in 0..steps_per_tick {
+        @ladle.step()
+        dosa.spread(@ladle)
+      }
+
+      dosa.settle()
+      dosa.cook(@griddle.iron)
+      @griddle.tick_under(dosa.cells)
+    }
+    :served => {}
+  }
+}
+
+pub fn Kitchen.serve(edit self) {
+  // The dosa goes on a plate of its own, exactly as it was on the griddle.
+  claim if old @stage is :cooking(made) {
+    @plates.size == old @plates.size + 1 and @plates[old @plates.size].dosa == made
+  }
+
+  claim @plates[..old @plates.size] == old @plates
+
+  :cooking(dosa) = @stage else return
+  @plates.push(Plate { order: @order(), dosa, measures: Measures.of(dosa.cells) })
+  @stage = :served
+}
+
+pub fn Kitchen.take_next_order(edit self) {
+  if @stage is :served and not @is_finished() {
+    @stage = :waiting
+    @ladle = Ladle.new()
+  }
+}
