@@ -1,25 +1,18 @@
+import ./cook { make, new_kitchen, wait }
 import ./grid
-
-fn new_kitchen() -> Kitchen {
-  var rng = random.new(1)
-  Kitchen.new(edit rng)
-}
-
-fn Kitchen.wait(edit self, ticks: Int) {
-  for _ in 0..ticks { @tick() }
-}
+import ./orders { Dish }
 
 test "the cool patch keeps while a plate is on show, and fades before the next pour" {
   var kitchen = new_kitchen()
   fresh = kitchen.griddle.iron[grid.center]
   kitchen.pour()
-  kitchen.wait(100)
+  wait(edit kitchen, 100)
   cooled = kitchen.griddle.iron
   kitchen.serve()
-  kitchen.wait(100)
+  wait(edit kitchen, 100)
   kitchen.take_next_order()
   expect kitchen.griddle.iron == cooled
-  kitchen.wait(25)
+  wait(edit kitchen, 25)
   expect cooled[grid.center] < kitchen.griddle.iron[grid.center] < fresh
 }
 
@@ -27,7 +20,7 @@ test "only the pressure can be set before the pour" {
   var kitchen = new_kitchen()
   for adjustment in [Adjustment.press_harder, :widen, :lift_or_lower] { kitchen.adjust(adjustment) }
   kitchen.pour()
-  kitchen.wait(10)
+  wait(edit kitchen, 10)
   expect kitchen.ladle.pressure == :steady
   expect kitchen.ladle.reach_cm() == 0.0 and not kitchen.ladle.is_lifted
 }
@@ -54,7 +47,7 @@ test "every plate holds one ladleful, whatever the cook does" (moves: List<Move>
     match move {
       :pour => kitchen.pour()
       :adjust(adjustment) => kitchen.adjust(adjustment)
-      :wait(ticks) => kitchen.wait(ticks)
+      :wait(ticks) => wait(edit kitchen, ticks)
       :serve => kitchen.serve()
       :take_next_order => kitchen.take_next_order()
     }
@@ -64,4 +57,44 @@ test "every plate holds one ladleful, whatever the cook does" (moves: List<Move>
   for plate in kitchen.plates {
     expect plate.dosa.cells.sum(cell => cell.wet + cell.set + cell.scraps) == 9000
   }
+}
+
+test "one good spiral gets three stars for any dish, on a fresh griddle or a used one" {
+  dish = each(Dish.all)
+  var kitchen = new_kitchen()
+  for _ in 0..2 { expect verdict.points(dish, make(edit kitchen, dish)) >= 90 }
+}
+
+test "a puddle never gets a star, whenever it's served" {
+  var kitchen = new_kitchen()
+  kitchen.pour()
+  if each(true, false) { kitchen.adjust(:lift_or_lower) }
+  for _ in 0..90 {
+    wait(edit kitchen, 25)
+    :cooking(puddle) = kitchen.stage else panic("it has left the griddle")
+    measures = Measures.of(puddle.cells)
+    for dish in Dish.all { expect verdict.stars(verdict.points(dish, measures)) == 0 }
+  }
+}
+
+test "a rushed spiral is small and lumpy" {
+  var kitchen = new_kitchen()
+  rushed = make(edit kitchen, :masala, beat: 4)
+  expect rushed.diameter < 28 and rushed.evenness < 70 and rushed.torn_spots == 0
+}
+
+test "a slow spiral tears on hot iron, but not on the last dosa's cool patch" {
+  var kitchen = new_kitchen()
+  expect make(edit kitchen, :masala, beat: 19).torn_spots > 30
+  expect make(edit kitchen, :masala, beat: 19).torn_spots == 0
+}
+
+test "bearing down on a set dosa cuts its rim off, which shrinks it" {
+  var kitchen = new_kitchen()
+  cook.spiral(edit kitchen, :medium)
+  wait(edit kitchen, 200)
+  for _ in 0..2 { kitchen.adjust(:press_harder) }
+  wait(edit kitchen, 40)
+  kitchen.serve()
+  expect kitchen.plates[0].measures.piece_count > 1 and kitchen.plates[0].measures.diameter < 24
 }

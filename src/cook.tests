@@ -1,0 +1,52 @@
+// A cook for tests, who uses only the player's controls, at a speed that a person can manage.
+import random
+import ./kitchen { Kitchen }
+import ./measure { Measures }
+import ./orders { Dish, Width }
+
+// The ticks between one press and the next, for a little under three presses a second.
+pub const good_beat = 9
+
+pub fn new_kitchen() -> Kitchen {
+  var rng = random.new(1)
+  Kitchen.new(edit rng)
+}
+
+pub fn wait(edit kitchen: Kitchen, ticks: Int) {
+  for _ in 0..ticks { kitchen.tick() }
+}
+
+// Returns how many times to press harder, and how many times to widen.
+table recipe(width: Width) -> (Int, Int) {
+  :small  => (0, 9)
+  :medium => (1, 11)
+  :large  => (2, 13)
+  :giant  => (3, 16)
+}
+
+pub fn spiral(edit kitchen: Kitchen, width: Width, beat: Int = good_beat) {
+  (presses, reach) = recipe(width)
+  for _ in 0..presses { kitchen.adjust(:press_harder) }
+  kitchen.pour()
+  wait(edit kitchen, 10)
+  for _ in 0..reach {
+    kitchen.adjust(:widen)
+    wait(edit kitchen, beat)
+  }
+
+  wait(edit kitchen, 30)
+}
+
+// Makes and serves this dish, whatever was ordered.
+pub fn make(edit kitchen: Kitchen, dish: Dish, beat: Int = good_beat) -> Measures {
+  kitchen.take_next_order()
+  wait(edit kitchen, 50)
+  spiral(edit kitchen, dish.width, beat)
+  kitchen.adjust(:lift_or_lower)
+  while kitchen.stage is :cooking(dosa) and Measures.of(dosa.cells).shade < dish.crispness.shade {
+    wait(edit kitchen, 10)
+  }
+
+  kitchen.serve()
+  kitchen.plates[kitchen.turn()].measures
+}
