@@ -1,0 +1,59 @@
+// Square pictures with a pixel for each spot of the grid, and how they're drawn at any size.
+import shading { Rgb }
+import extra/tui { Color, Frame, Style }
+import ./grid { Spot }
+
+// A terminal with few colors or none gets a symbol for each pixel.
+pub type Medium = colors | symbols
+
+pub data Pixel { color: Rgb, symbol: Char }
+
+pub type Picture { pixels: List<Pixel> } where pixels.size == grid.spot_count
+
+pub fn Picture.of(pixel_at: fn(Spot) -> Pixel) -> Picture {
+  Picture { pixels: List.filled_by(grid.spot_count, spot => pixel_at(spot)) }
+}
+
+// Fills the frame. The picture looks square if that has twice as many columns as rows.
+pub fn Picture.draw(self, edit frame: Frame, medium: Medium) {
+  (columns, rows) = (frame.columns, frame.rows)
+  for row in 0..rows {
+    for column in 0..columns {
+      match medium {
+        :colors => {
+          upper = @average(column, 2 * row, columns, 2 * rows)
+          lower = @average(column, 2 * row + 1, columns, 2 * rows)
+          frame.put(column, row, "▀", Style {
+            color: terminal_color(upper),
+            background: terminal_color(lower),
+          })
+        }
+        :symbols => frame.put(column, row, "{@sample(column, row, columns, rows).symbol}", Style {})
+      }
+    }
+  }
+}
+
+// Returns the pixel in the middle of tile (x, y), if the picture is cut into so many tiles.
+fn Picture.sample(self, x: Size, y: Size, across: Size, down: Size) -> Pixel {
+  column = (2 * x + 1) * grid.width / (2 * across)
+  row = (2 * y + 1) * grid.width / (2 * down)
+  @pixels[row * grid.width + column]
+}
+
+// Blends the four quarters of a tile, so that a scaled picture has smooth edges.
+fn Picture.average(self, x: Size, y: Size, across: Size, down: Size) -> Rgb {
+  var sum = shading.black
+  for (right, below) in [(0, 0), (1, 0), (0, 1), (1, 1)] {
+    sum += @sample(2 * x + right, 2 * y + below, 2 * across, 2 * down).color
+  }
+
+  sum * 0.25
+}
+
+pub fn terminal_color(color: Rgb) -> Color {
+  encoded = color.to_srgb()
+  :rgb(channel(encoded.r), channel(encoded.g), channel(encoded.b))
+}
+
+fn channel(level: F32) -> u8 { u8((level * 255.0).round().to_int_clamped(0, 255)) }
