@@ -1,0 +1,128 @@
+// Pictures of the griddle and of a served dosa.
+import shading { Rgb, srgb }
+import ./batter { Cell }
+import ./grid { Spot }
+import ./heat { Heat }
+import ./kitchen { Kitchen }
+import ./ladle { Ladle, bowl_radius }
+import ./orders { Width }
+import ./picture { Picture, Pixel }
+
+pub const backdrop = srgb(0x121212)
+const wet_batter = srgb(0xfffef8)
+const steel = srgb(0x8796a5)
+
+// A ramp gives the colors at some rising levels, and blends those in between.
+type Ramp = List<(F32, Rgb)>
+
+const browning_ramp: Ramp = [
+  (0.0, srgb(0xe9e0c6)),
+  (28.0, srgb(0xf0dca6)),
+  (42.0, srgb(0xebc26e)),
+  (56.0, srgb(0xdc9a38)),
+  (72.0, srgb(0xb4621c)),
+  (88.0, srgb(0x6e3312)),
+  (100.0, srgb(0x2c170c)),
+]
+
+const iron_ramp: Ramp = [
+  (150.0, srgb(0x34587c)),
+  (190.0, srgb(0x323a48)),
+  (210.0, srgb(0x3a2e30)),
+  (230.0, srgb(0x642a22)),
+]
+
+fn color_on(ramp: Ramp, level: F32) -> Rgb {
+  next = ramp.find_where(stop => stop.0 > level) else return ramp[ramp.size - 1].1
+  if next == 0 { return ramp[0].1 }
+  ((low, low_color), (high, high_color)) = (ramp[next - 1], ramp[next])
+  low_color.mix(high_color, (level - low) / (high - low))
+}
+
+pub fn browning_color(shade: F32) -> Rgb { color_on(browning_ramp, shade) }
+
+pub fn griddle(kitchen: Kitchen) -> Picture {
+  width = kitchen.order().dish.width
+  Picture.of(spot => {
+    if not grid.is_on_griddle(spot) { return Pixel { color: backdrop, symbol: ' ' } }
+    iron = iron_pixel(kitchen.griddle.iron[spot], is_on_guide(spot, width))
+    :cooking(dosa) = kitchen.stage else return iron
+    with_ladle(with_batter(iron, dosa.cells[spot]), spot, kitchen.ladle)
+  })
+}
+
+pub fn plate(cells: [Cell]) -> Picture {
+  Picture.of(spot => with_batter(leaf_pixel(spot), cells[spot]))
+}
+
+// The guide is a ring just outside the size that was ordered.
+fn is_on_guide(spot: Spot, width: Width) -> Bool {
+  (4 * grid.distance_squared(spot)).isqrt() - width.centimeters is 0 | 1
+}
+
+fn iron_pixel(iron: Heat, is_guide: Bool) -> Pixel {
+  degrees = iron / heat.degree
+  color = color_on(iron_ramp, F32(degrees))
+  if is_guide {
+    return Pixel { color: color.mix(shading.white, 0.09), symbol: '\'' }
+  }
+
+  Pixel { color, symbol: if degrees < 200 { '.' } else { ' ' } }
+}
+
+// A banana leaf, with a rib across the middle and veins that slant away from it.
+fn leaf_pixel(spot: Spot) -> Pixel {
+  (x, y) = grid.offset(spot)
+  if x.pow(6) + y.pow(6) > 22.pow(6) { return Pixel { color: backdrop, symbol: ' ' } }
+  is_vein = (x - y.abs() / 3).floor_mod(4) == 0
+  Pixel {
+    color: srgb(if y == 0 { 0x6fa84a } else if is_vein { 0x2f7330 } else { 0x276428 }),
+    symbol: ' ',
+  }
+}
+
+fn with_batter(under: Pixel, cell: Cell) -> Pixel {
+  if cell.depth() == 0 {
+    if cell.scraps > 0 {
+      return Pixel { color: under.color.mix(browning_color(50.0), 0.12), symbol: ',' }
+    }
+
+    return under
+  }
+
+  shade = F32(cell.browning) / F32(batter.shade)
+  var color = browning_color(shade)
+  if cell.scraps > 0 or cell.was_torn { color = color.mix(srgb(0x8a6a48), 0.6) }
+
+  // Wet batter hides the browning under it, and a film at the edge lets the background through.
+  color = color.mix(wet_batter, shading.saturate(F32(cell.wet) / 14.0))
+  Pixel {
+    color: under.color.mix(color, shading.saturate(F32(cell.depth()) / 6.0)),
+    symbol: batter_symbol(cell),
+  }
+}
+
+fn batter_symbol(cell: Cell) -> Char {
+  if cell.scraps > 0 or cell.was_torn { return 'x' }
+  if cell.wet > 0 {
+    return if cell.wet > 20 { 'O' } else { 'o' }
+  }
+
+  match cell.browning / batter.shade {
+    0..=29 => '-'
+    30..=45 => '='
+    46..=61 => '+'
+    62..=87 => '*'
+    else => '#'
+  }
+}
+
+// Only the bowl's rim is drawn, so that the player can see the batter under it.
+fn with_ladle(under: Pixel, spot: Spot, ladle: Ladle) -> Pixel {
+  (x, y) = grid.offset(spot)
+  (bowl_x, bowl_y) = ladle.position()
+  distance = (F64(x) - bowl_x).hypot(F64(y) - bowl_y)
+  if not (bowl_radius - 1.2 < distance <= bowl_radius) { return under }
+  if ladle.is_lifted { return Pixel { ..under, color: under.color * 0.75 } }
+  Pixel { color: steel, symbol: '@' }
+}
