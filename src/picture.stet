@@ -14,15 +14,19 @@ pub fn Picture.of(pixel_at: fn(Spot) -> Pixel) -> Picture {
   Picture { pixels: List.filled_by(grid.spot_count, spot => pixel_at(spot)) }
 }
 
-// Fills the frame. The picture looks square if that has twice as many columns as rows.
+// Fills the frame, which looks square if it has twice as many columns as rows.
 pub fn Picture.draw(self, edit frame: Frame, medium: Medium) {
   (columns, rows) = (frame.columns, frame.rows)
+
+  // A row holds two lines of pixels. For an odd size, the last line is drawn twice, since
+  // stretching the picture by one line would blur it.
+  lines = 2 * rows - columns % 2
   for row in 0..rows {
     for column in 0..columns {
       match medium {
         :colors => {
-          upper = @average(column, 2 * row, columns, 2 * rows)
-          lower = @average(column, 2 * row + 1, columns, 2 * rows)
+          upper = @average(column, 2 * row, columns, lines)
+          lower = @average(column, min(2 * row + 1, lines - 1), columns, lines)
           frame.put(column, row, "▀", Style {
             color: terminal_color(upper),
             background: terminal_color(lower),

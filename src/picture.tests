@@ -15,6 +15,6 @@ test "a picture is scaled to its frame, the right way up" {
 
 test "each character holds two colors, one above the other" {
   halves = Picture.of(spot => if grid.offset(spot).1 < 0 { red } else { blue })
-  expect drawn(halves, (1, 1), :colors).runs()[0][0].style
+  expect drawn(halves, (2, 1), :colors).runs()[0][0].style
     == Style { color: :rgb(255, 0, 0), background: :rgb(0, 0, 255) }
 }
