@@ -1,10 +1,16 @@
 // One ladleful of batter on the griddle, and every way that it can move.
+import random
 import ./batter { Cell, Units, ladleful }
 import ./grid { Side, Spot }
 import ./heat { Heat }
 import ./ladle { Contact, Ladle }
 
-pub type Dosa { pub readonly cells: List<Cell> } where cells.size == grid.spot_count
+pub type Dosa {
+  pub readonly cells: List<Cell>,
+  // Decides which way a unit goes when it can't be shared. Always rounding to the nearest would
+  // favor the grid's axes, and make a diamond.
+  dice: random.Rng,
+} where cells.size == grid.spot_count
   // No batter is ever made or lost.
   claim total(@cells) == ladleful
   // None of it leaves the griddle.
@@ -25,7 +31,7 @@ const pouring_steps = 100
 pub fn Dosa.pour() -> Dosa {
   var cells = List.filled(grid.spot_count, Cell {})
   cells[grid.center].wet = ladleful
-  var dosa = Dosa { cells }
+  var dosa = Dosa { cells, dice: random.new(0) }
   for _ in 0..pouring_steps { dosa.settle() }
   dosa
 }
@@ -94,7 +100,7 @@ fn Dosa.push_outward(edit self, spot: Spot, amount: Units) {
   for side in Side.all {
     weight = grid.outwardness(spot, side)
     if weight == 0 { continue }
-    share = (amount_left * weight + weight_left / 2) / weight_left
+    share = (amount_left * weight + @dice.below(weight_left)) / weight_left
     @move_wet(spot, side, share)
     amount_left -= share
     weight_left -= weight

@@ -5,8 +5,8 @@ import ./grid { Spot }
 // `gap` is the depth of batter that's left under the middle of the ladle. `give` is how far the
 // ladle will ride up over set batter before it digs in.
 pub table Pressure | gap: Size | give: Size {
-  light            | 20        | 10
-  steady           | 14        | 6
+  light            | 18        | 10
+  steady           | 13        | 6
   firm             | 10        | 4
   hard             | 7         | 3
 }
@@ -27,8 +27,9 @@ const max_lead = 3 * notches_per_cm
 // The radius of the part that touches the batter, in centimeters.
 pub const bowl_radius = 3.2
 
-// The bowl is round, so it leaves a ridge between one turn and the next.
-const bowl_curve = 1.2
+// The bowl is round, so it leaves a ridge between one turn and the next. A centimeter from its
+// middle, it has risen by this share of the gap.
+const bowl_curve = 0.21
 
 pub type Ladle {
   angle: Angle = 0,
@@ -87,7 +88,8 @@ pub fn Ladle.contacts(self) -> List<Contact> {
     (x, y) = grid.offset(spot)
     squared = (F64(x) - bowl_x).powi(2) + (F64(y) - bowl_y).powi(2)
     if squared > bowl_radius * bowl_radius { return none }
-    rise = (squared * bowl_curve).to_int() else panic("the bowl's height isn't a number")
+    rise = (squared * bowl_curve * F64(@pressure.gap)).to_int()
+      else panic("the bowl's height isn't a number")
     clearance = @pressure.gap + rise
     some(Contact { spot, clearance, safe_depth: clearance + @pressure.give })
   })

@@ -16,8 +16,8 @@ const steel = srgb(0x8796a5)
 type Ramp = List<(F32, Rgb)>
 
 const browning_ramp: Ramp = [
-  (0.0, srgb(0xe9e0c6)),
-  (28.0, srgb(0xf0dca6)),
+  (0.0, srgb(0xe0d8bc)),
+  (28.0, srgb(0xecd69c)),
   (42.0, srgb(0xebc26e)),
   (56.0, srgb(0xdc9a38)),
   (72.0, srgb(0xb4621c)),
@@ -26,10 +26,10 @@ const browning_ramp: Ramp = [
 ]
 
 const iron_ramp: Ramp = [
-  (150.0, srgb(0x34587c)),
-  (190.0, srgb(0x323a48)),
-  (210.0, srgb(0x3a2e30)),
-  (230.0, srgb(0x642a22)),
+  (150.0, srgb(0x2f4c68)),
+  (190.0, srgb(0x2e3540)),
+  (210.0, srgb(0x302a2a)),
+  (230.0, srgb(0x4e241e)),
 ]
 
 fn color_on(ramp: Ramp, level: F32) -> Rgb {
@@ -64,7 +64,7 @@ fn iron_pixel(iron: Heat, is_guide: Bool) -> Pixel {
   degrees = iron / heat.degree
   color = color_on(iron_ramp, F32(degrees))
   if is_guide {
-    return Pixel { color: color.mix(shading.white, 0.09), symbol: '\'' }
+    return Pixel { color: color.mix(shading.white, 0.05), symbol: '\'' }
   }
 
   Pixel { color, symbol: if degrees < 200 { '.' } else { ' ' } }
@@ -95,7 +95,7 @@ fn with_batter(under: Pixel, cell: Cell) -> Pixel {
   if cell.scraps > 0 or cell.was_torn { color = color.mix(srgb(0x8a6a48), 0.6) }
 
   // Wet batter hides the browning under it, and a film at the edge lets the background through.
-  color = color.mix(wet_batter, shading.saturate(F32(cell.wet) / 14.0))
+  color = color.mix(wet_batter, shading.saturate(F32(cell.wet) / 36.0).sqrt())
   Pixel {
     color: under.color.mix(color, shading.saturate(F32(cell.depth()) / 6.0)),
     symbol: batter_symbol(cell),
