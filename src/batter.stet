@@ -22,6 +22,7 @@ const crust = 8
 
 // Browning runs from white at 0 to black at 100 shades, and is kept in finer steps than that.
 pub const shade = 18_000
+pub const brittle = 32 * shade
 const burnt = 88 * shade
 const black = 100 * shade
 pub type Browning = Int where 0 <= it <= black

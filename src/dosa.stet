@@ -63,11 +63,32 @@ pub fn Dosa.spread(edit self, ladle: Ladle) {
   for contact in ladle.contacts() { @press(contact) }
 }
 
+// Returns the greatest strain on any batter that's under the ladle.
+pub fn Dosa.drag(self, ladle: Ladle) -> Size {
+  ladle.contacts().map(contact => strain(@cells[contact.spot], contact)).max() else 0
+}
+
+// Returns how near a cell is to tearing, as a percentage. It tears at 100.
+fn strain(cell: Cell, contact: Contact) -> Size {
+  claim (result >= 100) == is_pushed_too_hard(cell, contact)
+
+  digging = 100 * cell.set / (contact.safe_depth + 1)
+  cracking = min(100 * cell.set / contact.clearance, 100 * cell.browning / batter.brittle)
+  max(digging, cracking)
+}
+
+// The ladle digs into set batter that it can't ride over, and cracks any brittle batter it touches.
+spec fn is_pushed_too_hard(cell: Cell, contact: Contact) -> Bool {
+  cell.set > 0
+    and (cell.set > contact.safe_depth
+      or (cell.set >= contact.clearance and cell.browning >= batter.brittle))
+}
+
 // Squeezes out the wet batter that doesn't fit under the ladle, and may tear the set batter.
 fn Dosa.press(edit self, contact: Contact) {
   // Set batter that's pushed too hard tears, and all other set batter stays as it was.
   claim every spot in 0..grid.spot_count {
-    if spot == contact.spot and (old @cells)[spot].set > contact.safe_depth {
+    if spot == contact.spot and is_pushed_too_hard((old @cells)[spot], contact) {
       @cells[spot].set == 0 and @cells[spot].was_torn
     } else {
       has_same_set_layer(@cells[spot], (old @cells)[spot])
@@ -75,7 +96,7 @@ fn Dosa.press(edit self, contact: Contact) {
   }
 
   cell = @cells[contact.spot]
-  if cell.set > contact.safe_depth {
+  if strain(cell, contact) >= 100 {
     @tear(contact.spot)
     @push_outward(contact.spot, cell.wet)
   } else {

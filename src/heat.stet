@@ -10,3 +10,6 @@ pub const hottest = 230 * degree
 
 // The iron's temperature, in thousandths of a degree Celsius.
 pub type Heat = Int where boiling <= it <= hottest
+
+// Bare iron is never this cool, unless a dosa has just been on it.
+pub const cool_degrees = 200

@@ -1,6 +1,6 @@
 import ./cook { make, new_kitchen, wait }
 import ./grid
-import ./orders { Dish }
+import ./orders { Dish, Width }
 
 test "the cool patch keeps while a plate is on show, and fades before the next pour" {
   var kitchen = new_kitchen()
@@ -97,4 +97,12 @@ test "bearing down on a set dosa cuts its rim off, which shrinks it" {
   wait(edit kitchen, 40)
   kitchen.serve()
   expect kitchen.plates[0].measures.piece_count > 1 and kitchen.plates[0].measures.diameter < 24
+}
+
+test "a ladle that's never lifted cracks the dosa once it has browned" {
+  var kitchen = new_kitchen()
+  cook.spiral(edit kitchen, each(Width.all))
+  wait(edit kitchen, 300)
+  kitchen.serve()
+  expect kitchen.plates[0].measures.torn_spots > 40
 }

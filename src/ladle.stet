@@ -47,7 +47,7 @@ pub data Contact {
   spot: Spot,
   // How high the bowl is above the iron there.
   clearance: Size,
-  // The deepest set batter that it can pass over without a tear.
+  // The deepest set batter that it can ride over, as long as that's still supple.
   safe_depth: Size,
 }
 

@@ -1,12 +1,13 @@
 // The menu, and who orders what.
 import random
+import ./ladle { Pressure }
 
-// Each width is about what a ladleful covers at one of the ladle's pressures.
-pub table Width | centimeters: Size {
-  small         | 24
-  medium        | 28
-  large         | 32
-  giant         | 37
+// `pressure` is the one that spreads a ladleful to about this width.
+pub table Width | centimeters: Size | pressure: Pressure {
+  small         | 24                | :light
+  medium        | 28                | :steady
+  large         | 32                | :firm
+  giant         | 37                | :hard
 }
 
 pub table Crispness | shade: Size {

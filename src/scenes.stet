@@ -10,7 +10,6 @@ import ./picture { Picture, Pixel }
 
 pub const backdrop = srgb(0x121212)
 const wet_batter = srgb(0xfffef8)
-const steel = srgb(0x8796a5)
 
 // A ramp gives the colors at some rising levels, and blends those in between.
 type Ramp = List<(F32, Rgb)>
@@ -32,6 +31,9 @@ const iron_ramp: Ramp = [
   (230.0, srgb(0x4e241e)),
 ]
 
+// The steel ladle glows as it comes near to tearing the batter.
+const drag_ramp: Ramp = [(70.0, srgb(0x74879a)), (90.0, srgb(0xf03020))]
+
 fn color_on(ramp: Ramp, level: F32) -> Rgb {
   next = ramp.find_where(stop => stop.0 > level) else return ramp[ramp.size - 1].1
   if next == 0 { return ramp[0].1 }
@@ -41,13 +43,16 @@ fn color_on(ramp: Ramp, level: F32) -> Rgb {
 
 pub fn browning_color(shade: F32) -> Rgb { color_on(browning_ramp, shade) }
 
+pub fn drag_color(drag: Size) -> Rgb { color_on(drag_ramp, F32(drag)) }
+
 pub fn griddle(kitchen: Kitchen) -> Picture {
   width = kitchen.order().dish.width
+  steel = drag_color(if kitchen.stage is :cooking(dosa) { dosa.drag(kitchen.ladle) } else { 0 })
   Picture.of(spot => {
     if not grid.is_on_griddle(spot) { return Pixel { color: backdrop, symbol: ' ' } }
     iron = iron_pixel(kitchen.griddle.iron[spot], is_on_guide(spot, width))
     :cooking(dosa) = kitchen.stage else return iron
-    with_ladle(with_batter(iron, dosa.cells[spot]), spot, kitchen.ladle)
+    with_ladle(with_batter(iron, dosa.cells[spot]), spot, kitchen.ladle, steel)
   })
 }
 
@@ -67,7 +72,7 @@ fn iron_pixel(iron: Heat, is_guide: Bool) -> Pixel {
     return Pixel { color: color.mix(shading.white, 0.05), symbol: '\'' }
   }
 
-  Pixel { color, symbol: if degrees < 200 { '.' } else { ' ' } }
+  Pixel { color, symbol: if degrees < heat.cool_degrees { '.' } else { ' ' } }
 }
 
 // A banana leaf, with a rib across the middle and veins that slant away from it.
@@ -118,7 +123,7 @@ fn batter_symbol(cell: Cell) -> Char {
 }
 
 // Only the bowl's rim is drawn, so that the player can see the batter under it.
-fn with_ladle(under: Pixel, spot: Spot, ladle: Ladle) -> Pixel {
+fn with_ladle(under: Pixel, spot: Spot, ladle: Ladle, steel: Rgb) -> Pixel {
   (x, y) = grid.offset(spot)
   (bowl_x, bowl_y) = ladle.position()
   distance = (F64(x) - bowl_x).hypot(F64(y) - bowl_y)

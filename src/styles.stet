@@ -6,3 +6,4 @@ import ./scenes
 pub const page = Style { color: :rgb(236, 228, 210), background: terminal_color(scenes.backdrop) }
 pub const heading = Style { ..page, color: :rgb(244, 184, 72), bold: true }
 pub const quiet = Style { ..page, color: :rgb(150, 144, 134) }
+pub const alert = Style { ..page, color: :rgb(255, 120, 90), bold: true }

@@ -49,3 +49,13 @@ test "Enter serves once, and holding it doesn't skip the plate" {
   player.press(" ")
   expect player.screen().contains("order 2 of 6")
 }
+
+test "the gauges follow the dosa, and a cue warns of a tear" {
+  var player = Player.new()
+  player.press("sss ", ticks: 90)
+  screen = player.screen()
+  expect screen.contains("Pressure ███████████████ hard") and screen.contains("16/28 cm")
+  expect screen.contains("It's dragging!")
+  player.press(" ")
+  expect player.screen().contains("Let it cook.")
+}

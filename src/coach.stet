@@ -1,0 +1,25 @@
+// What the player should do next, while a dosa is on the griddle.
+import ./ladle { Ladle, bowl_radius }
+import ./measure { Measures }
+import ./orders { Dish }
+import ./verdict { Fault }
+
+pub table Cue | is_urgent: Bool | words: Str {
+  widen       | false           | "Keep tapping → to widen."
+  dragging    | true            | "It's dragging! Move on, ease off or lift."
+  lift        | false           | "One last turn, and then lift."
+  wait        | false           | "Let it cook."
+  serve       | true            | "It's ready. Serve it!"
+  overdone    | true            | "It's getting too dark. Serve it!"
+}
+
+const risky_drag = 80
+
+pub fn cue(dish: Dish, dosa: Measures, ladle: Ladle, drag: Size) -> Cue {
+  if Fault.dark.cost(dish, dosa) > 0 { return :overdone }
+  if Fault.pale.cost(dish, dosa) == 0 and Fault.raw.cost(dish, dosa) == 0 { return :serve }
+  if ladle.is_lifted { return :wait }
+  if drag >= risky_drag { return :dragging }
+  is_at_edge = 2.0 * (ladle.reach_cm() + bowl_radius) >= F64(dish.width.centimeters)
+  if is_at_edge { :lift } else { :widen }
+}

@@ -1,0 +1,45 @@
+import ./cook { good_beat, new_kitchen, wait }
+import ./kitchen { Kitchen }
+
+fn cue_in(kitchen: Kitchen) -> Cue? {
+  :cooking(dosa) = kitchen.stage else return none
+  cue(kitchen.order().dish, Measures.of(dosa.cells), kitchen.ladle, dosa.drag(kitchen.ladle))
+}
+
+test "a cook who does as the cues say gets three stars for every order" {
+  var kitchen = new_kitchen()
+  while not kitchen.is_finished() {
+    kitchen.take_next_order()
+    while kitchen.ladle.pressure != kitchen.order().dish.width.pressure {
+      kitchen.adjust(:press_harder)
+    }
+
+    kitchen.pour()
+    while cue_in(kitchen) is some(next) {
+      wait(edit kitchen, good_beat)
+      match next {
+        :widen | :dragging => kitchen.adjust(:widen)
+        :lift => {
+          wait(edit kitchen, 3 * good_beat)
+          kitchen.adjust(:lift_or_lower)
+        }
+        :wait => {}
+        :serve | :overdone => kitchen.serve()
+      }
+    }
+  }
+
+  expect kitchen.plates.map(plate => plate.stars()) == [3, 3, 3, 3, 3, 3]
+}
+
+test "a ladle that lingers is warned at least half a second before it tears" {
+  var kitchen = new_kitchen(), warned_ticks = 0
+  for _ in 0..each(0..4) { kitchen.adjust(:press_harder) }
+  kitchen.pour()
+  while kitchen.stage is :cooking(dosa) and Measures.of(dosa.cells).torn_spots == 0 {
+    if cue_in(kitchen) == :dragging { warned_ticks += 1 }
+    kitchen.tick()
+  }
+
+  expect warned_ticks >= 13
+}
