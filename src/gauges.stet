@@ -9,7 +9,7 @@ import ./picture { terminal_color }
 import ./scenes
 import ./styles
 
-const title_columns = 9
+pub const title_columns = 9
 const bar_columns = 15
 const cream = srgb(0xece4d2)
 

@@ -10,10 +10,10 @@ pub table Width | centimeters: Size | pressure: Pressure {
   giant         | 37                | :hard
 }
 
-pub table Crispness | shade: Size {
-  soft              | 38
-  golden            | 54
-  crisp             | 70
+pub table Crispness | shade: Size | praise: Str {
+  soft              | 38          | "Just how my mother makes it."
+  golden            | 54          | "Now that's one good spiral."
+  crisp             | 70          | "Listen to it crackle!"
 }
 
 pub table Dish | title: Str        | width: Width | crispness: Crispness {

@@ -8,6 +8,7 @@ import ./measure { Measures }
 import ./kitchen { Kitchen, Plate }
 import ./orders { Order }
 import ./styles
+import ./verdict { Fault, max_stars }
 
 pub fn at_griddle(kitchen: Kitchen) {
   (dish, ladle) = (kitchen.order().dish, kitchen.ladle)
@@ -55,7 +56,48 @@ fn briefing(kitchen: Kitchen) {
 
 pub fn review(plate: Plate) {
   ticket(plate.order)
-  ui.label("{plate.points()} points", style: styles.heading)
+  ui.label("{stars(plate)}  {plate.points()} points", style: styles.heading)
+  score_card(plate)
+  worst = verdict.worst_fault(plate.order.dish, plate.measures)
+  ui.column(() => {
+    remark = if worst is some(fault) and plate.stars() < max_stars {
+      fault.complaint
+    } else {
+      plate.order.dish.crispness.praise
+    }
+
+    ui.text("“{remark}”")
+    if worst is some(fault) { ui.text(fault.advice, style: styles.quiet) }
+  })
+}
+
+pub fn stars(plate: Plate) -> Text {
+  "★".repeat(plate.stars()) + "☆".repeat(max_stars - plate.stars())
+}
+
+fn score_card(plate: Plate) {
+  dosa = plate.measures
+  browning = "{dosa.shade}, wanted {plate.order.dish.crispness.shade}"
+  pieces = dosa.piece_count.with_noun("piece", "pieces")
+  tears = if dosa.torn_spots == 0 { "none" } else { "{dosa.torn_spots} cm², {pieces}" }
+  ui.column(() => {
+    score_line(plate, "Size", "{dosa.diameter} cm", [:small, :large])
+    score_line(plate, "Round", "{dosa.roundness}%", [:lopsided])
+    score_line(plate, "Even", "{dosa.evenness}%", [:lumpy])
+    score_line(plate, "Browning", browning, [:pale, :dark])
+    score_line(plate, "Raw", "{dosa.raw}%", [:raw])
+    score_line(plate, "Burnt", "{dosa.burnt}%", [:burnt])
+    score_line(plate, "Tears", tears, [:torn])
+  })
+}
+
+fn score_line(plate: Plate, title: Str, reading: Str, faults: [Fault]) {
+  cost = faults.sum(fault => fault.cost(plate.order.dish, plate.measures))
+  ui.row(() => {
+    ui.label(title, style: styles.quiet, width: :fixed(gauges.title_columns))
+    ui.label(reading, width: :fill)
+    if cost > 0 { ui.label("-{cost}", style: styles.alert) }
+  })
 }
 
 fn ticket(order: Order) {

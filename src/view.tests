@@ -59,3 +59,25 @@ test "the gauges follow the dosa, and a cue warns of a tear" {
   player.press(" ")
   expect player.screen().contains("Let it cook.")
 }
+
+test "a good dosa is shown with its browning, its stars and some praise" {
+  var player = Player.new()
+  player.press("s ", ticks: 10)
+  for _ in 0..11 { player.press(right, ticks: 9) }
+  player.press("", ticks: 30)
+  player.press(" ")
+  while not player.screen().contains("It's ready.") { player.press("", ticks: 10) }
+  player.press("\r")
+  screen = player.screen()
+  expect screen.contains("★★★") and screen.contains("Tears    none")
+  expect screen.contains(player.app.kitchen.order().dish.crispness.praise)
+  expect screen.count("=") + screen.count("+") + screen.count("*") > 200
+}
+
+test "a puddle is sent back, with what each fault cost" {
+  var player = Player.new()
+  player.press(" \r")
+  screen = player.screen()
+  expect screen.contains("☆☆☆  0 points") and screen.contains("This bit is still batter.")
+  expect screen.lines().any(line => line.contains("Raw      100%") and line.ends_with("-196"))
+}
