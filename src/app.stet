@@ -1,10 +1,31 @@
-// All that the program remembers.
+// All that the program remembers: the breakfast in progress, and which screen is showing.
 import random
 import ./kitchen { Kitchen }
+import ./orders { order_count }
 
-pub type App { pub kitchen: Kitchen }
+// After breakfast, `summary` shows every plate and `close_up` shows the selected one.
+pub type Screen = kitchen | summary | close_up
+
+pub type App {
+  pub kitchen: Kitchen,
+  pub screen: Screen = :kitchen,
+  pub readonly selected_plate: Size = 0,
+  rng: random.Rng,
+}
 
 pub fn App.new(seed: Int) -> App {
   var rng = random.new(seed)
-  App { kitchen: Kitchen.new(edit rng) }
+  kitchen = Kitchen.new(edit rng)
+  App { kitchen, rng }
 }
+
+// Moves on from the plate that has just been served.
+pub fn App.go_on(edit self) {
+  if @kitchen.is_finished() { @screen = :summary } else { @kitchen.take_next_order() }
+}
+
+pub fn App.move_selection(edit self, places: Int) {
+  @selected_plate = (@selected_plate + places).floor_mod(order_count)
+}
+
+pub fn App.start_over(edit self) { self = App.new(@rng.below(Int.max_value())) }

@@ -1,15 +1,16 @@
 // What the screen shows, and what each key does.
 import extra/term_ui as ui
-import extra/tui { Key }
+import extra/tui { Key, Style }
 import ./app { App }
 import ./heat
-import ./kitchen { Kitchen }
+import ./kitchen { Kitchen, Plate }
 import ./ladle { Adjustment }
 import ./orders { order_count }
 import ./picture { Medium, Picture }
 import ./scenes
 import ./sidebar
 import ./styles
+import ./verdict
 
 const sidebar_columns = 33
 const gutter = 2
@@ -22,10 +23,14 @@ const max_picture_columns = 2 * min_picture_columns
 pub fn show(edit app: App, medium: Medium) {
   ui.column(height: :fill, padding: (1, 0), style: styles.page, () => {
     title_bar(app.kitchen)
-    match app.kitchen.stage {
-      :waiting => waiting_screen(edit app, medium)
-      :cooking(_) => cooking_screen(edit app, medium)
-      :served => served_screen(edit app, medium)
+    match app.screen {
+      :kitchen => match app.kitchen.stage {
+        :waiting => waiting_screen(edit app, medium)
+        :cooking(_) => cooking_screen(edit app, medium)
+        :served => served_screen(edit app, medium)
+      }
+      :summary => summary_screen(edit app, medium)
+      :close_up => close_up_screen(edit app, medium)
     }
   })
 
@@ -33,9 +38,19 @@ pub fn show(edit app: App, medium: Medium) {
 }
 
 fn title_bar(kitchen: Kitchen) {
+  stars = kitchen.plates.sum(plate => plate.stars())
+  progress = if kitchen.is_finished() {
+    "breakfast is served"
+  } else {
+    "order {kitchen.turn() + 1} of {order_count}"
+  }
+
   ui.row(height: :fixed(1), gap: 2, () => {
     ui.label("One Good Spiral", style: styles.heading)
-    ui.label("order {kitchen.turn() + 1} of {order_count}", style: styles.quiet)
+    ui.label(progress, style: styles.quiet)
+    ui.spacer()
+    ui.label("★ {stars} of {order_count * verdict.max_stars}", style: styles.heading)
+    ui.label("score {kitchen.plates.sum(plate => plate.points())}")
   })
 }
 
@@ -54,10 +69,57 @@ fn cooking_screen(edit app: App, medium: Medium) {
 }
 
 fn served_screen(edit app: App, medium: Medium) {
-  plate = app.kitchen.plates[app.kitchen.turn()]
+  reviewed_plate(app.kitchen.plates[app.kitchen.turn()], medium)
+  key_line(if app.kitchen.is_finished() { "Space see the table" } else { "Space next order" })
+  if ui.is_pressed(:char(' ')) { app.go_on() }
+}
+
+const plates_per_row = 3
+const plate_rows = order_count / plates_per_row
+const caption_rows = 2
+
+fn summary_screen(edit app: App, medium: Medium) {
+  ui.with_size((columns, rows) => {
+    height = max(min(columns / plates_per_row / 2 - 1, rows / plate_rows - caption_rows), 0)
+    ui.spacer()
+    for first in 0..order_count by plates_per_row {
+      ui.row(height: :fixed(height + caption_rows), () => {
+        for turn in first..first + plates_per_row {
+          ui.spacer()
+          small_plate(app.kitchen.plates[turn], turn == app.selected_plate, height, medium)
+        }
+
+        ui.spacer()
+      })
+    }
+
+    ui.spacer()
+  })
+
+  key_line("← → choose   Enter look closer   n new breakfast")
+  if ui.is_pressed(:left) or ui.is_pressed(:char('a')) { app.move_selection(-1) }
+  if ui.is_pressed(:right) or ui.is_pressed(:char('d')) { app.move_selection(1) }
+  if ui.is_pressed(:enter) { app.screen = :close_up }
+  if ui.is_pressed(:char('n')) { app.start_over() }
+}
+
+fn small_plate(plate: Plate, is_selected: Bool, rows: Size, medium: Medium) {
+  title_style = Style { ..styles.page, reverse: is_selected }
+  ui.column(width: :fixed(2 * rows), () => {
+    ui.canvas((edit frame) => scenes.plate(plate.dosa.cells).draw(edit frame, medium))
+    ui.label(plate.order.dish.title, style: title_style, align: :center)
+    ui.label("{sidebar.stars(plate)} {plate.points()}", style: styles.heading, align: :center)
+  })
+}
+
+fn close_up_screen(edit app: App, medium: Medium) {
+  reviewed_plate(app.kitchen.plates[app.selected_plate], medium)
+  key_line("Space back to the table")
+  if ui.is_pressed(:char(' ')) or ui.is_pressed(:escape) { app.screen = :summary }
+}
+
+fn reviewed_plate(plate: Plate, medium: Medium) {
   picture_beside(() => scenes.plate(plate.dosa.cells), medium, () => sidebar.review(plate))
-  key_line("Space go on")
-  if ui.is_pressed(:char(' ')) { app.kitchen.take_next_order() }
 }
 
 const ladle_keys: List<(Key, Char, Adjustment)> = [

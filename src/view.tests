@@ -81,3 +81,14 @@ test "a puddle is sent back, with what each fault cost" {
   expect screen.contains("☆☆☆  0 points") and screen.contains("This bit is still batter.")
   expect screen.lines().any(line => line.contains("Raw      100%") and line.ends_with("-196"))
 }
+
+test "after breakfast, every plate is on the table and can be looked at again" {
+  var player = Player.new()
+  player.press(" \r ".repeat(6))
+  orders = player.app.kitchen.orders
+  for order in orders { expect player.screen().contains(order.dish.title) }
+  player.press("{left}{left}{right}\r")
+  expect player.screen().contains("{orders[5].dish.title} for {orders[5].customer}")
+  player.press(" n")
+  expect player.screen().contains("order 1 of 6") and player.app.kitchen.orders != orders
+}
