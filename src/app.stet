@@ -4,7 +4,7 @@ import ./kitchen { Kitchen }
 import ./orders { order_count }
 
 // After breakfast, `summary` shows every plate and `close_up` shows the selected one.
-pub type Screen = kitchen | summary | close_up
+pub type Screen = kitchen | paused | summary | close_up
 
 pub type App {
   pub kitchen: Kitchen,

@@ -12,6 +12,8 @@ import ./sidebar
 import ./styles
 import ./verdict
 
+const min_columns = 80
+const min_rows = 24
 const sidebar_columns = 33
 const gutter = 2
 
@@ -21,6 +23,20 @@ const max_picture_columns = 2 * min_picture_columns
 
 // This runs again after every key or timer, so it changes the state only inside a handler.
 pub fn show(edit app: App, medium: Medium) {
+  ui.with_size((columns, rows) => {
+    if columns >= min_columns and rows >= min_rows {
+      page(edit app, medium)
+    } else {
+      ui.text(
+        "The game is paused until the terminal is at least {min_columns} by {min_rows}. Press q to quit."
+      )
+    }
+  })
+
+  if ui.is_pressed(:char('q')) { ui.quit() }
+}
+
+fn page(edit app: App, medium: Medium) {
   ui.column(height: :fill, padding: (1, 0), style: styles.page, () => {
     title_bar(app.kitchen)
     match app.screen {
@@ -29,12 +45,11 @@ pub fn show(edit app: App, medium: Medium) {
         :cooking(_) => cooking_screen(edit app, medium)
         :served => served_screen(edit app, medium)
       }
+      :paused => paused_screen(edit app, medium)
       :summary => summary_screen(edit app, medium)
       :close_up => close_up_screen(edit app, medium)
     }
   })
-
-  if ui.is_pressed(:char('q')) { ui.quit() }
 }
 
 fn title_bar(kitchen: Kitchen) {
@@ -55,17 +70,23 @@ fn title_bar(kitchen: Kitchen) {
 }
 
 fn waiting_screen(edit app: App, medium: Medium) {
-  live_griddle(edit app.kitchen, medium)
-  key_line("Space pour   ↓ press  ↑ ease")
+  live_griddle(edit app, medium)
+  key_line("Space pour   ↓ press  ↑ ease   p pause")
   if ui.is_pressed(:char(' ')) { app.kitchen.pour() }
 }
 
 fn cooking_screen(edit app: App, medium: Medium) {
-  live_griddle(edit app.kitchen, medium)
+  live_griddle(edit app, medium)
   space = if app.kitchen.ladle.is_lifted { "lower" } else { "lift" }
-  key_line("→ out  ← in   ↓ press  ↑ ease   Space {space}   Enter serve")
+  key_line("→ out  ← in  ↓ press  ↑ ease  Space {space}   Enter serve   p pause")
   if ui.is_pressed(:char(' ')) { app.kitchen.adjust(:lift_or_lower) }
   if ui.is_pressed(:enter) { app.kitchen.serve() }
+}
+
+fn paused_screen(edit app: App, medium: Medium) {
+  griddle(app.kitchen, medium)
+  ui.label("Paused. Press p to go on, or q to quit.", style: styles.heading, align: :center)
+  if ui.is_pressed(:char('p')) { app.screen = :kitchen }
 }
 
 fn served_screen(edit app: App, medium: Medium) {
@@ -130,12 +151,17 @@ const ladle_keys: List<(Key, Char, Adjustment)> = [
 ]
 
 // Time passes only while this is on the screen.
-fn live_griddle(edit kitchen: Kitchen, medium: Medium) {
-  picture_beside(() => scenes.griddle(kitchen), medium, () => sidebar.at_griddle(kitchen))
-  if ui.every("tick", heat.tick) { kitchen.tick() }
+fn live_griddle(edit app: App, medium: Medium) {
+  griddle(app.kitchen, medium)
+  if ui.every("tick", heat.tick) { app.kitchen.tick() }
+  if ui.is_pressed(:char('p')) { app.screen = :paused }
   for (arrow, letter, adjustment) in ladle_keys {
-    if ui.is_pressed(arrow) or ui.is_pressed(:char(letter)) { kitchen.adjust(adjustment) }
+    if ui.is_pressed(arrow) or ui.is_pressed(:char(letter)) { app.kitchen.adjust(adjustment) }
   }
+}
+
+fn griddle(kitchen: Kitchen, medium: Medium) {
+  picture_beside(() => scenes.griddle(kitchen), medium, () => sidebar.at_griddle(kitchen))
 }
 
 // Centers the largest picture that fits, with a column of text on its right.

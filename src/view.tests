@@ -7,8 +7,8 @@ const left = "\x1b[D"
 
 type Player { app: App, session: ui.Session, medium: Medium = :symbols }
 
-fn Player.new(size: (Int, Int) = (80, 24)) -> Player {
-  Player { app: App.new(1), session: ui.Session.new(size) }
+fn Player.new() -> Player {
+  Player { app: App.new(1), session: ui.Session.new((80, 24)) }
 }
 
 fn Player.screen(edit self) -> Text {
@@ -91,4 +91,50 @@ test "after breakfast, every plate is on the table and can be looked at again" {
   expect player.screen().contains("{orders[5].dish.title} for {orders[5].customer}")
   player.press(" n")
   expect player.screen().contains("order 1 of 6") and player.app.kitchen.orders != orders
+}
+
+test "nothing cooks or moves while the game is paused" {
+  var player = Player.new()
+  player.press(" p")
+  before = player.app.kitchen.griddle.iron
+  player.press("s\r", ticks: 5)
+  expect player.app.kitchen.griddle.iron == before and player.screen().contains("Paused")
+  expect player.app.kitchen.plates.is_empty() and player.app.kitchen.ladle.pressure == :light
+  player.press("p", ticks: 1)
+  expect player.app.kitchen.griddle.iron != before
+}
+
+test "nothing cooks while the terminal is too small to show it" {
+  var player = Player.new()
+  player.press(" ")
+  player.session.resize(each((79, 24), (80, 23)))
+  before = player.app.kitchen.griddle.iron
+  player.press("", ticks: 5)
+  expect player.app.kitchen.griddle.iron == before and player.screen().contains("80 by 24")
+  player.session.resize((80, 24))
+  player.press("", ticks: 1)
+  expect player.app.kitchen.griddle.iron != before
+}
+
+type PlateCount = Int where 0 <= it <= 6
+
+test "whatever is typed, no text is cut off at 80 by 24" (served: PlateCount, choices: [u8; 8]) {
+  var player = Player.new()
+  player.press(" \r ".repeat(served))
+  for choice in choices {
+    events = player.session.active_events()
+    player.session.send_event(events[choice % events.size])
+    player.session.advance(heat.tick)
+    expect not player.screen().contains("…")
+  }
+}
+
+test "every screen can be drawn in color at any size" {
+  var player = Player.new()
+  player.press(each(Text(""), " ", " \r", " \r ".repeat(6)))
+  player.medium = :colors
+  for size in [(0, 0), (1, 1), (80, 24), (81, 25), (80, 200), (500, 24), (300, 90)] {
+    player.session.resize(size)
+    expect player.screen().contains("▀") == (size.0 >= 80)
+  }
 }
