@@ -65,7 +65,7 @@ test "wet batter never tears, however hard it's pressed" {
 
 test "half-set batter bears a gentle ladle, and tears under a heavy one" {
   presses = each(0..4)
-  var dosa = puddle_cooked_for(6)
+  var dosa = puddle_cooked_for(5)
   dosa.spiral(presses, reach: 8)
   expect dosa.is_torn() == (presses >= 2)
 }

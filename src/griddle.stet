@@ -4,7 +4,7 @@ import ./grid { Side, Spot }
 import ./heat { Heat, boiling, degree, hottest, ticks_per_second }
 
 // Each pull on a spot's heat closes one part in this many of its gap at every tick.
-const burner_lag = 14 * ticks_per_second
+const burner_lag = 12 * ticks_per_second
 const wet_batter_lag = 10 * ticks_per_second
 const set_batter_lag = 20 * ticks_per_second
 const neighbor_lag = 4 * ticks_per_second

@@ -85,8 +85,8 @@ test "a rushed spiral is small and lumpy" {
 
 test "a slow spiral tears on hot iron, but not on the last dosa's cool patch" {
   var kitchen = new_kitchen()
-  expect make(edit kitchen, :masala, beat: 18).torn_spots > 30
-  expect make(edit kitchen, :masala, beat: 18).torn_spots == 0
+  expect make(edit kitchen, :masala, beat: 16).torn_spots > 30
+  expect make(edit kitchen, :masala, beat: 16).torn_spots == 0
 }
 
 test "bearing down on a set dosa cuts its rim off, which shrinks it" {

@@ -2,14 +2,16 @@
 import math { tau }
 import ./grid { Spot }
 
-// `gap` is the depth of batter that's left under the middle of the ladle. `give` is how far the
-// ladle will ride up over set batter before it digs in.
-pub table Pressure | gap: Size | give: Size {
-  light            | 18        | 10
-  steady           | 13        | 6
-  firm             | 10        | 4
-  hard             | 7         | 3
+// `gap` is the depth of batter that's left under the middle of the ladle.
+pub table Pressure | gap: Size {
+  light            | 18
+  steady           | 13
+  firm             | 10
+  hard             | 7
 }
+
+// How far the ladle will ride up over set batter before it digs in.
+const give = 3
 
 // A step is under a centimeter even at full reach, so the ladle never skips a spot.
 const steps_per_turn = 144
@@ -91,6 +93,6 @@ pub fn Ladle.contacts(self) -> List<Contact> {
     rise = (squared * bowl_curve * F64(@pressure.gap)).to_int()
       else panic("the bowl's height isn't a number")
     clearance = @pressure.gap + rise
-    some(Contact { spot, clearance, safe_depth: clearance + @pressure.give })
+    some(Contact { spot, clearance, safe_depth: clearance + give })
   })
 }

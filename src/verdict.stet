@@ -3,7 +3,7 @@ import ./measure { Measures, Percent }
 import ./orders { Dish }
 
 pub table Fault | complaint: Str                   | advice: Str {
-  small         | "Where's the rest of it?"        | "Press harder and reach farther."
+  small         | "Where's the rest of it?"        | "Widen slowly, and press enough."
   large         | "It's hanging off my plate!"     | "Press more lightly."
   lopsided      | "Is this a map of somewhere?"    | "Widen at an even beat."
   lumpy         | "It's thick as an idli here."    | "Widen slowly, right to the edge."
