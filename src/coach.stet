@@ -13,7 +13,7 @@ pub table Cue | is_urgent: Bool | words: Str {
   overdone    | true            | "It's getting too dark. Serve it!"
 }
 
-const risky_drag = 80
+pub const risky_drag = 80
 
 pub fn cue(dish: Dish, dosa: Measures, ladle: Ladle, drag: Size) -> Cue {
   if Fault.dark.cost(dish, dosa) > 0 { return :overdone }

@@ -19,7 +19,8 @@ const time_to_stop = 5s
 
 // Sixteen colors are too few to show browning.
 table medium_for(palette: ColorSupport) -> Medium {
-  :true_color or :ansi256        => :colors
+  :true_color                    => :true_color
+  :ansi256                       => :numbered_colors
   :ansi16 or :no_color or :plain => :symbols
 }
 

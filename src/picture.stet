@@ -3,10 +3,34 @@ import shading { Rgb }
 import extra/tui { Color, Frame, Style }
 import ./grid { Spot }
 
-// A terminal with few colors or none gets a symbol for each pixel.
-pub type Medium = colors | symbols
+// The best that the terminal can show.
+pub type Medium = true_color | numbered_colors | symbols
 
-pub data Pixel { color: Rgb, symbol: Char }
+// What a pixel shows, for a terminal without true color. These colors are picked by hand from its
+// 256, since the nearest ones turn both the leaf and the cool patch gray.
+pub table Ink    | symbol: Char | color_number: u8 {
+  backdrop       | ' '          | 233
+  hot_iron       | ' '          | 52
+  warm_iron      | ' '          | 236
+  cool_iron      | '.'          | 24
+  guide          | '\''         | 242
+  leaf           | ' '          | 22
+  ladle          | '@'          | 67
+  dragging_ladle | '!'          | 196
+  scraps         | ','          | 101
+  scar           | 'x'          | 137
+  heaped         | 'O'          | 231
+  wet            | 'o'          | 254
+  pale           | '-'          | 230
+  soft           | '='          | 222
+  golden         | '+'          | 214
+  deep_golden    | '+'          | 172
+  crisp          | '*'          | 130
+  dark           | '%'          | 94
+  burnt          | '#'          | 234
+}
+
+pub data Pixel { color: Rgb, ink: Ink }
 
 pub type Picture { pixels: List<Pixel> } where pixels.size == grid.spot_count
 
@@ -23,19 +47,20 @@ pub fn Picture.draw(self, edit frame: Frame, medium: Medium) {
   lines = 2 * rows - columns % 2
   for row in 0..rows {
     for column in 0..columns {
-      match medium {
-        :colors => {
-          upper = @average(column, 2 * row, columns, lines)
-          lower = @average(column, min(2 * row + 1, lines - 1), columns, lines)
-          frame.put(column, row, "▀", Style {
-            color: terminal_color(upper),
-            background: terminal_color(lower),
-          })
-        }
-        :symbols => frame.put(column, row, "{@sample(column, row, columns, rows).symbol}", Style {})
+      if medium is :symbols {
+        frame.put(column, row, "{@sample(column, row, columns, rows).ink.symbol}", Style {})
+      } else {
+        upper = @tile_color(medium, column, 2 * row, columns, lines)
+        lower = @tile_color(medium, column, min(2 * row + 1, lines - 1), columns, lines)
+        frame.put(column, row, "▀", Style { color: upper, background: lower })
       }
     }
   }
+}
+
+fn Picture.tile_color(self, medium: Medium, x: Size, y: Size, across: Size, down: Size) -> Color {
+  if medium is :true_color { return terminal_color(@average(x, y, across, down)) }
+  :numbered(@sample(x, y, across, down).ink.color_number)
 }
 
 // Returns the pixel in the middle of tile (x, y), if the picture is cut into so many tiles.

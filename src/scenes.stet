@@ -1,14 +1,17 @@
 // Pictures of the griddle and of a served dosa.
 import shading { Rgb, srgb }
 import ./batter { Cell }
+import ./coach
 import ./grid { Spot }
 import ./heat { Heat }
 import ./kitchen { Kitchen }
 import ./ladle { Ladle, bowl_radius }
 import ./orders { Width }
-import ./picture { Picture, Pixel }
+import ./picture { Ink, Picture, Pixel }
 
 pub const backdrop = srgb(0x121212)
+const blank = Pixel { color: backdrop, ink: :backdrop }
+const scar = srgb(0x8a6a48)
 const wet_batter = srgb(0xfffef8)
 
 // A ramp gives the colors at some rising levels, and blends those in between.
@@ -47,12 +50,12 @@ pub fn drag_color(drag: Size) -> Rgb { color_on(drag_ramp, F32(drag)) }
 
 pub fn griddle(kitchen: Kitchen) -> Picture {
   width = kitchen.order().dish.width
-  steel = drag_color(if kitchen.stage is :cooking(dosa) { dosa.drag(kitchen.ladle) } else { 0 })
+  drag = if kitchen.stage is :cooking(dosa) { dosa.drag(kitchen.ladle) } else { 0 }
   Picture.of(spot => {
-    if not grid.is_on_griddle(spot) { return Pixel { color: backdrop, symbol: ' ' } }
+    if not grid.is_on_griddle(spot) { return blank }
     iron = iron_pixel(kitchen.griddle.iron[spot], is_on_guide(spot, width))
     :cooking(dosa) = kitchen.stage else return iron
-    with_ladle(with_batter(iron, dosa.cells[spot]), spot, kitchen.ladle, steel)
+    with_ladle(with_batter(iron, dosa.cells[spot]), spot, kitchen.ladle, drag)
   })
 }
 
@@ -69,65 +72,67 @@ fn iron_pixel(iron: Heat, is_guide: Bool) -> Pixel {
   degrees = iron / heat.degree
   color = color_on(iron_ramp, F32(degrees))
   if is_guide {
-    return Pixel { color: color.mix(shading.white, 0.05), symbol: '\'' }
+    return Pixel { color: color.mix(shading.white, 0.05), ink: :guide }
   }
 
-  Pixel { color, symbol: if degrees < heat.cool_degrees { '.' } else { ' ' } }
+  if degrees < heat.cool_degrees { return Pixel { color, ink: :cool_iron } }
+  Pixel { color, ink: if degrees < 220 { :warm_iron } else { :hot_iron } }
 }
 
 // A banana leaf, with a rib across the middle and veins that slant away from it.
 fn leaf_pixel(spot: Spot) -> Pixel {
   (x, y) = grid.offset(spot)
-  if x.pow(6) + y.pow(6) > 22.pow(6) { return Pixel { color: backdrop, symbol: ' ' } }
+  is_past_corner = x.pow(6) + y.pow(6) > (grid.radius + 1).pow(6)
+  if is_past_corner { return blank }
   is_vein = (x - y.abs() / 3).floor_mod(4) == 0
-  Pixel {
-    color: srgb(if y == 0 { 0x6fa84a } else if is_vein { 0x2f7330 } else { 0x276428 }),
-    symbol: ' ',
-  }
+  green = srgb(if y == 0 { 0x6fa84a } else if is_vein { 0x2f7330 } else { 0x276428 })
+  Pixel { color: green, ink: :leaf }
 }
 
 fn with_batter(under: Pixel, cell: Cell) -> Pixel {
   if cell.depth() == 0 {
-    if cell.scraps > 0 {
-      return Pixel { color: under.color.mix(browning_color(50.0), 0.12), symbol: ',' }
-    }
-
-    return under
+    if cell.scraps == 0 { return under }
+    return Pixel { color: under.color.mix(scar, 0.45), ink: :scraps }
   }
 
-  shade = F32(cell.browning) / F32(batter.shade)
-  var color = browning_color(shade)
-  if cell.scraps > 0 or cell.was_torn { color = color.mix(srgb(0x8a6a48), 0.6) }
+  var color = browning_color(F32(cell.browning) / F32(batter.shade))
+  if is_scarred(cell) { color = color.mix(scar, 0.6) }
 
   // Wet batter hides the browning under it, and a film at the edge lets the background through.
   color = color.mix(wet_batter, shading.saturate(F32(cell.wet) / 36.0).sqrt())
-  Pixel {
-    color: under.color.mix(color, shading.saturate(F32(cell.depth()) / 6.0)),
-    symbol: batter_symbol(cell),
-  }
+  color = under.color.mix(color, shading.saturate(F32(cell.depth()) / 6.0))
+  Pixel { color, ink: batter_ink(cell) }
 }
 
-fn batter_symbol(cell: Cell) -> Char {
-  if cell.scraps > 0 or cell.was_torn { return 'x' }
+fn is_scarred(cell: Cell) -> Bool { cell.scraps > 0 or cell.was_torn }
+
+fn batter_ink(cell: Cell) -> Ink {
+  if is_scarred(cell) { return :scar }
   if cell.wet > 0 {
-    return if cell.wet > 20 { 'O' } else { 'o' }
+    return if cell.wet > 12 { :heaped } else { :wet }
   }
 
+  if cell.is_burnt() { return :burnt }
   match cell.browning / batter.shade {
-    0..=29 => '-'
-    30..=45 => '='
-    46..=61 => '+'
-    62..=87 => '*'
-    else => '#'
+    0..=29 => :pale
+    30..=45 => :soft
+    46..=53 => :golden
+    54..=63 => :deep_golden
+    64..=75 => :crisp
+    else => :dark
   }
 }
 
-// Only the bowl's rim is drawn, so that the player can see the batter under it.
-fn with_ladle(under: Pixel, spot: Spot, ladle: Ladle, steel: Rgb) -> Pixel {
+// Only the bowl's rim is drawn, so that the player can see the batter under it. A lifted ladle is
+// just a shadow.
+fn with_ladle(under: Pixel, spot: Spot, ladle: Ladle, drag: Size) -> Pixel {
   (x, y) = grid.offset(spot)
   (bowl_x, bowl_y) = ladle.position()
   distance = (F64(x) - bowl_x).hypot(F64(y) - bowl_y)
   if not (bowl_radius - 1.2 < distance <= bowl_radius) { return under }
   if ladle.is_lifted { return Pixel { ..under, color: under.color * 0.75 } }
-  Pixel { color: steel, symbol: '@' }
+  Pixel {
+    color: drag_color(drag),
+    ink: if drag >= coach.risky_drag { :dragging_ladle } else { :ladle },
+  }
 }

@@ -132,7 +132,7 @@ test "whatever is typed, no text is cut off at 80 by 24" (served: PlateCount, ch
 test "every screen can be drawn in color at any size" {
   var player = Player.new()
   player.press(each(Text(""), " ", " \r", " \r ".repeat(6)))
-  player.medium = :colors
+  player.medium = :true_color
   for size in [(0, 0), (1, 1), (80, 24), (81, 25), (80, 200), (500, 24), (300, 90)] {
     player.session.resize(size)
     expect player.screen().contains("▀") == (size.0 >= 80)
