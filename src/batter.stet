@@ -51,7 +51,7 @@ pub fn Cell.overflow(self) -> Units { @wet_above(standing_depth) }
 
 // Returns this cell after one tick on iron that's this hot.
 pub fn Cell.cooked(self, iron: Heat) -> Cell {
-  claim result.wet + result.set == @wet + @set
+  claim result.wet + result.set == @wet + @set and result.was_torn == @was_torn
 
   // Nothing ever uncooks.
   claim result.set >= @set and result.browning >= @browning

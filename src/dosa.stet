@@ -48,6 +48,8 @@ pub fn Dosa.cook(edit self, iron: [Heat]) {
 
 // Lets batter that's heaped too high run a little way, equally to each side.
 pub fn Dosa.settle(edit self) {
+  claim every spot in 0..grid.spot_count { has_same_set_layer(@cells[spot], (old @cells)[spot]) }
+
   for spot in grid.spots {
     share = @cells[spot].overflow() / Side.all.size
     if share == 0 { continue }
@@ -59,6 +61,11 @@ pub fn Dosa.settle(edit self) {
 // outer edge.
 pub fn Dosa.spread(edit self, ladle: Ladle) {
   claim if ladle.is_lifted { @cells == old @cells }
+
+  // Batter that's all wet never tears, whatever the ladle does.
+  claim every spot in 0..grid.spot_count {
+    if (old @cells)[spot].set == 0 { has_same_set_layer(@cells[spot], (old @cells)[spot]) }
+  }
 
   for contact in ladle.contacts() { @press(contact) }
 }

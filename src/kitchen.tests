@@ -106,3 +106,20 @@ test "a ladle that's never lifted cracks the dosa once it has browned" {
   kitchen.serve()
   expect kitchen.plates[0].measures.torn_spots > 40
 }
+
+test "half a minute of wild keys loses no batter, and what's left can be judged" {
+  var kitchen = new_kitchen(), rng = random.new(each(0..12))
+  kitchen.pour()
+  for _ in 0..75 {
+    key = Adjustment.all[rng.below(Adjustment.all.size)]
+    for _ in 0..rng.between(1, 20) {
+      kitchen.adjust(key)
+      kitchen.tick()
+    }
+  }
+
+  kitchen.serve()
+  plate = kitchen.plates[0]
+  expect plate.dosa.cells.sum(cell => cell.wet + cell.set + cell.scraps) == 9000
+  expect plate.measures.torn_spots > 0 and plate.stars() == 0
+}

@@ -30,8 +30,14 @@ fn main() {
   wait_for(terminal, edit screen, "Space pour")
   terminal.add(" ".bytes)
   wait_for(terminal, edit screen, "Enter serve")
+
+  // With the ladle lifted, only the game's own clock can start the browning.
+  terminal.add(" ".bytes)
+  wait_for(terminal, edit screen, "Browning █")
   terminal.add("\r".bytes)
   wait_for(terminal, edit screen, "0 points")
+  terminal.add("{"  \r".repeat(5)} ".bytes)
+  wait_for(terminal, edit screen, "new breakfast")
   terminal.add("q".bytes)
 
   // Read to the end, since it can't end while the terminal's buffer is full.
