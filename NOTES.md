@@ -12,3 +12,14 @@
 5. Each dosa leaves a cool patch, and the next one sets and browns more slowly there.
 6. Every dosa that I serve is shown as I made it, and judged once, against its own order.
 7. One good spiral can fill any order, and a puddle can't.
+
+## Other rules
+- Cells hold together along a side, and not at a corner. Scraps belong to no piece.
+- Roundness, evenness and browning are also judged on the largest piece. Tears count wherever they are, even once wet batter has filled them.
+- Thinness has no score of its own. It follows from size and evenness.
+- A dosa starts at 100 points, and its faults can't take it below 0. Stars come at 40, 70 and 90.
+- The sizes come in the order medium, small, large, medium, large, giant. The dishes and customers are drawn at random, with no repeats.
+- Each order starts with the ladle in the middle, at light pressure. Only the pressure can be changed before the pour.
+- A dosa can be served at any time after the pour, and never leaves the griddle by itself.
+- Time stands still while a plate is on show, during a pause, and while the terminal is too small.
+- A new breakfast starts on a fully heated griddle.
