@@ -37,16 +37,20 @@ pub fn spiral(edit kitchen: Kitchen, width: Width, beat: Int = good_beat) {
   wait(edit kitchen, 30)
 }
 
-// Makes and serves this dish, whatever was ordered.
-pub fn make(edit kitchen: Kitchen, dish: Dish, beat: Int = good_beat) -> Measures {
-  kitchen.take_next_order()
+// Makes this dish, whatever was ordered, and leaves it on the griddle.
+pub fn prepare(edit kitchen: Kitchen, dish: Dish, beat: Int) {
   wait(edit kitchen, 50)
   spiral(edit kitchen, dish.width, beat)
   kitchen.adjust(:lift_or_lower)
   while kitchen.stage is :cooking(dosa) and Measures.of(dosa.cells).shade < dish.crispness.shade {
     wait(edit kitchen, 10)
   }
+}
 
+// Makes and serves this dish for the next order.
+pub fn make(edit kitchen: Kitchen, dish: Dish, beat: Int = good_beat) -> Measures {
+  kitchen.take_next_order()
+  prepare(edit kitchen, dish, beat)
   kitchen.serve()
   kitchen.plates[kitchen.turn()].measures
 }

@@ -1,4 +1,8 @@
 // A Session runs the view with no terminal.
+import ./cook
+import ./dosa { Dosa }
+import ./measure { Measures }
+import ./tiles
 
 const up = "\x1b[A"
 const down = "\x1b[B"
@@ -11,11 +15,11 @@ fn Player.new() -> Player {
   Player { app: App.new(1), session: ui.Session.new((80, 24)) }
 }
 
-fn Player.screen(edit self) -> Text {
-  frame =
-    @session.render((edit provider) => with ui.View = edit provider { show(edit @app, @medium) })
-  frame.text()
+fn Player.frame(edit self) -> tui.Frame {
+  @session.render((edit provider) => with ui.View = edit provider { show(edit @app, @medium) })
 }
+
+fn Player.screen(edit self) -> Text { @frame().text() }
 
 // Types these keys, and then lets some ticks pass.
 fn Player.press(edit self, keys: Str, ticks: Int = 0) {
@@ -91,6 +95,142 @@ test "after breakfast, every plate is on the table and can be looked at again" {
   expect player.screen().contains("{orders[5].dish.title} for {orders[5].customer}")
   player.press(" n")
   expect player.screen().contains("order 1 of 6") and player.app.kitchen.orders != orders
+}
+
+// The ticks between presses for each order. Some are rushed or slow, so that the marks differ.
+const beats = [9, 6, 24, 8, 4, 10]
+
+// Cooks the current order and presses Enter. Returns the dosa as it last lay on the griddle.
+fn Player.cook_and_serve(edit self) -> Dosa {
+  edit kitchen = @app.kitchen
+  cook.prepare(edit kitchen, kitchen.order().dish, beats[kitchen.turn()])
+  :cooking(made) = copy kitchen.stage else panic("it has left the griddle")
+  @press("\r")
+  made
+}
+
+// Returns the six dosas, and leaves the table on the screen.
+fn Player.serve_breakfast(edit self) -> List<Dosa> {
+  var made = List<Dosa>()
+  for _ in 0..6 {
+    made.push(@cook_and_serve())
+    @press(" ")
+  }
+
+  made
+}
+
+// The columns and rows of a plate's picture on a terminal of 80 by 24.
+const close_up_size = (43, 22)
+const table_size = (18, 9)
+
+// Returns each place where the screen shows this dosa on a leaf.
+fn Player.places_of(edit self, made: Dosa, size: (Int, Int)) -> List<(Int, Int)> {
+  screen = tiles.of_frame(@frame())
+  tiles.places(screen, tiles.of_picture(scenes.plate(made.cells), size, @medium))
+}
+
+// Judges a dosa against an order afresh, without looking at the plates.
+fn Player.points_for(self, made: Dosa, turn: Size) -> Int {
+  verdict.points(@app.kitchen.orders[turn].dish, Measures.of(made.cells))
+}
+
+table star_row(points: Int) -> Str {
+  90..=100 => "★★★"
+  70..=89  => "★★☆"
+  40..=69  => "★☆☆"
+  else     => "☆☆☆"
+}
+
+fn Player.expect_review(edit self, made: Dosa, turn: Size) {
+  for medium in Medium.all {
+    @medium = medium
+    expect @places_of(made, close_up_size).size == 1
+  }
+
+  screen = @screen()
+  (order, points) = (@app.kitchen.orders[turn], @points_for(made, turn))
+  measures = Measures.of(made.cells)
+  lines = [
+    "{order.dish.title} for {order.customer}",
+    "{star_row(points)}  {points} points",
+    "Size     {measures.diameter} cm",
+    "Round    {measures.roundness}%",
+    "Even     {measures.evenness}%",
+    "Browning {measures.shade}, wanted {order.dish.crispness.shade}",
+    "Raw      {measures.raw}%",
+    "Burnt    {measures.burnt}%",
+    if measures.torn_spots == 0 {
+      "Tears    none"
+    } else {
+      "Tears    {measures.torn_spots} cm², {measures.piece_count} piece"
+    },
+  ]
+  for line in lines { expect screen.contains(line) }
+}
+
+test "each dosa is shown as it was made, with its own order and score card" {
+  var player = Player.new()
+  for turn in 0..6 {
+    made = player.cook_and_serve()
+    player.expect_review(made, turn)
+    player.press(" ")
+  }
+
+  // The plates have to differ, or the wrong one would pass.
+  plates = player.app.kitchen.plates
+  expect Set.of(plates.map(plate => plate.measures)).size == 6
+  expect Set.of(plates.map(plate => plate.stars())).size == 4
+  expect plates.any(plate => plate.measures.torn_spots > 0)
+}
+
+test "the title bar adds up the stars and the points, once for each plate" {
+  var player = Player.new(), stars = 0, score = 0
+  for turn in 0..6 {
+    made = player.cook_and_serve()
+    points = player.points_for(made, turn)
+    stars += star_row(points).count("★")
+    score += points
+    for keys in ["\r", " "] {
+      player.press(keys)
+      expect player.screen().lines()[0].ends_with("★ {stars} of 18  score {score}")
+    }
+  }
+}
+
+test "the table has each dosa once, in order, above its own name and score" {
+  var player = Player.new()
+  breakfast = player.serve_breakfast()
+  for medium in Medium.all {
+    player.medium = medium
+    screen = tiles.of_frame(player.frame())
+    var corners = List<(Int, Int)>()
+    for turn, made in breakfast {
+      places = player.places_of(made, table_size)
+      expect places.size == 1
+      (column, row) = places[0]
+      corners.push((row, column))
+      below = screen[row + table_size.1..].map(line => tiles.words(line[column..][..table_size.0]))
+      points = player.points_for(made, turn)
+      expect below[0] == player.app.kitchen.orders[turn].dish.title
+      expect below[1] == "{star_row(points)} {points}"
+    }
+
+    expect corners.is_sorted()
+  }
+}
+
+test "a closer look is at the dosa that's highlighted on the table" {
+  var player = Player.new()
+  breakfast = player.serve_breakfast()
+  for turn, made in breakfast {
+    highlighted = player.frame().runs().flat_map(row => row.filter(run => run.style.reverse))
+    expect highlighted.map(run => run.text).join("").trim()
+      == player.app.kitchen.orders[turn].dish.title
+    player.press("\r")
+    player.expect_review(made, turn)
+    player.press(" {right}")
+  }
 }
 
 test "nothing cooks or moves while the game is paused" {

@@ -1,0 +1,51 @@
+// Reads a frame back one character at a time, colors and all, for tests.
+import extra/tui { Color, Frame, Style }
+import ./picture { Medium, Picture }
+
+// A half block shows two colors. Any other character is just a symbol.
+pub type Tile = colors(upper: Color, lower: Color) | symbol(Char)
+
+// Returns each row's tiles.
+pub fn of_frame(frame: Frame) -> List<List<Tile>> {
+  frame.runs().map(runs => {
+    var row = runs.flat_map(run => run.text.char_list().map(symbol => tile(symbol, run.style)))
+
+    // The runs leave out a row's trailing spaces.
+    row.grow_to(frame.columns, :symbol(' '))
+    row
+  })
+}
+
+fn tile(symbol: Char, style: Style) -> Tile {
+  if symbol == '▀' { :colors(style.color, style.background) } else { :symbol(symbol) }
+}
+
+pub fn of_picture(scene: Picture, size: (Int, Int), medium: Medium) -> List<List<Tile>> {
+  var frame = Frame.new(size)
+  scene.draw(edit frame, medium)
+  of_frame(frame)
+}
+
+// Returns the column and row of the top left corner of each place where the screen shows `wanted`.
+pub fn places(screen: [List<Tile>], wanted: [List<Tile>]) -> List<(Int, Int)> {
+  width = wanted[0].size
+  var found = List<(Int, Int)>()
+  for top in 0..=screen.size - wanted.size {
+    for left in 0..=screen[0].size - width {
+      if every row in 0..wanted.size { screen[top + row][left..left + width] == wanted[row] } {
+        found.push((left, top))
+      }
+    }
+  }
+
+  found
+}
+
+pub fn words(row: [Tile]) -> Text {
+  var text = ""
+  for shown in row {
+    if shown is :symbol(symbol) { text.push_char(symbol) }
+  }
+
+  text.trim()
+}
