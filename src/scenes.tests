@@ -1,6 +1,8 @@
-import extra/tui { Frame }
+import extra/tui { Color, Frame }
 import ./cook { make, new_kitchen }
-import ./shapes { drawn }
+import ./picture { Medium }
+import ./shapes { drawn, golden }
+import ./tiles
 
 // Returns the picture with one symbol for each spot.
 fn symbols(scene: Picture) -> Text {
@@ -39,4 +41,121 @@ test "the griddle shows the last dosa's cool patch, and then the puddle and the 
   expect 500 < symbols(griddle(kitchen)).count(".") < 900
   kitchen.pour()
   expect symbols(griddle(kitchen)).contains("OO@OOOOO@OO")
+}
+
+// Returns the color that the terminal is sent for each spot, when the picture is at its smallest.
+fn colors(scene: Picture, medium: Medium) -> List<Color> {
+  rows = tiles.of_picture(scene, (43, 22), medium)
+  List.filled_by(grid.spot_count, spot => {
+    (line, column) = (spot / 43, spot % 43)
+    :colors(upper, lower) = rows[line / 2][column] else panic("it isn't drawn in color")
+    if line % 2 == 0 { upper } else { lower }
+  })
+}
+
+// Returns the colors of these cells, when they lie side by side on a plate.
+fn plated_colors(row: [Cell], medium: Medium) -> List<Color> {
+  cells = drawn((x, y) => if y == 0 { row.get(x) else Cell {} } else { Cell {} })
+  colors(plate(cells), medium)[grid.center..][..row.size]
+}
+
+fn browned(shades: Int) -> Cell { Cell { set: 10, browning: shades * batter.shade } }
+
+fn channels(color: Color) -> [Int; 3] {
+  :rgb(red, green, blue) = color else panic("it isn't a true color")
+  [red, green, blue]
+}
+
+// Returns how far apart two colors are, in the channel where they differ most.
+fn contrast(a: Color, b: Color) -> Int {
+  [0, 1, 2].map(channel => (channels(a)[channel] - channels(b)[channel]).abs()).max() else 0
+}
+
+test "in color, each cell of a plate has its own browning" {
+  row = [0, 42, 50, 56, 72, 80, 100].map(shades => browned(shades))
+  expect plated_colors(row, :true_color).map(color => channels(color)) == [
+    [224, 216, 188],
+    [235, 194, 110],
+    [227, 173, 84],
+    [220, 154, 56],
+    [180, 98, 28],
+    [150, 79, 23],
+    [44, 23, 12],
+  ]
+  expect plated_colors(row, :numbered_colors)
+    == [230, 222, 214, 172, 130, 94, 234].map(number => Color.numbered(u8(number)))
+}
+
+test "on a plate, a browner cell is darker, however thick it is" {
+  // A film is half transparent, so it takes twice as many shades to show in eight bits.
+  (set, step) = each((3, 4), (10, 2), (60, 2))
+  shades = each(0..=100 - step)
+  row = [shades, shades + step].map(level => Cell { ..browned(level), set })
+  shown = plated_colors(row, :true_color)
+  expect channels(shown[1]).sum() < channels(shown[0]).sum()
+}
+
+test "in color, every mark stands out from the dosa around it and from the leaf" {
+  sound = browned(each(0..=100))
+  marks: List<Cell> = [
+    Cell { ..sound, was_torn: true },
+    Cell { ..sound, scraps: 5 },
+    Cell { ..sound, wet: 10 },
+    Cell { scraps: 5 },
+  ]
+  hole = Cell { was_torn: true }
+  row = [sound, hole] + marks
+  (shown, numbered) = (plated_colors(row, :true_color), plated_colors(row, :numbered_colors))
+  for mark in 2..row.size {
+    expect contrast(shown[mark], shown[0]) >= 20 and contrast(shown[mark], shown[1]) >= 20
+    expect numbered[mark] != numbered[0] and numbered[mark] != numbered[1]
+  }
+}
+
+test "the leaf shows through a hole" {
+  medium = each(Medium.true_color, :numbered_colors)
+  expect plated_colors([Cell { was_torn: true }], medium) == plated_colors([Cell {}], medium)
+}
+
+test "a scar is drawn at its own spot, and nowhere else" (index: u16) {
+  scarred = grid.spots[index % grid.spots.size]
+  for medium in [Medium.true_color, :numbered_colors] {
+    var cells = List.filled(grid.spot_count, golden)
+    before = colors(plate(cells), medium)
+    cells[scarred].was_torn = true
+    after = colors(plate(cells), medium)
+    for spot in 0..grid.spot_count { expect (after[spot] != before[spot]) == (spot == scarred) }
+  }
+}
+
+test "a dosa has the same colors on the griddle as on its plate" {
+  var kitchen = new_kitchen()
+  cook.prepare(edit kitchen, :masala, beat: 24)
+  :cooking(dosa) = kitchen.stage else panic("it has left the griddle")
+  (bowl_x, bowl_y) = kitchen.ladle.position()
+
+  // The background shows through a film, and the ladle casts a shadow.
+  clear = grid.spots.filter(spot => {
+    (x, y) = grid.offset(spot)
+    dosa.cells[spot].depth() >= 6 and (F64(x) - bowl_x).hypot(F64(y) - bowl_y) > 4.0
+  })
+
+  expect clear.count(spot => dosa.cells[spot].scraps > 0) > 10
+  for medium in [Medium.true_color, :numbered_colors] {
+    (on_iron, on_leaf) = (colors(griddle(kitchen), medium), colors(plate(dosa.cells), medium))
+    for spot in clear { expect on_iron[spot] == on_leaf[spot] }
+  }
+}
+
+test "in color, the cool patch is blue and hot iron is red" {
+  var kitchen = new_kitchen()
+  hot = griddle(kitchen)
+  _ = make(edit kitchen, :plain)
+  kitchen.take_next_order()
+  cool = griddle(kitchen)
+  [hot_red, _, hot_blue] = channels(colors(hot, :true_color)[grid.center])
+  [cool_red, _, cool_blue] = channels(colors(cool, :true_color)[grid.center])
+  expect hot_red > hot_blue + 20 and cool_blue > cool_red + 20
+  expect colors(hot, :numbered_colors)[grid.center] == :numbered(52)
+  expect colors(cool, :numbered_colors)[grid.center] == :numbered(24)
 }
