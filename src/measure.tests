@@ -1,4 +1,5 @@
-import ./shapes { drawn, golden, golden_where, is_within }
+import ./model
+import ./shapes { drawn, golden, golden_where, is_within, tattered }
 
 test "a disk is round and even, wherever it lies" {
   shift = each(0, 5)
@@ -36,4 +37,38 @@ test "a dosa that's all scraps has no size" {
   cells =
     drawn((x, y) => if is_within(1, x, y) { Cell { scraps: 9, was_torn: true } } else { Cell {} })
   expect Measures.of(cells) == Measures { torn_spots: 5 }
+}
+
+test "what's torn off changes nothing but the count of pieces" {
+  stray = each(Cell { wet: 60 }, Cell { set: 1 }, Cell { set: 30, browning: 100 * batter.shade })
+  cells = drawn((x, y) => {
+    if is_within(10, x, y) { return golden }
+    if is_within(14, x, y) and not is_within(12, x, y) { stray } else { Cell {} }
+  })
+
+  expect Measures.of(cells)
+    == Measures { piece_count: 2, diameter: 20, roundness: 100, evenness: 100, shade: 45 }
+}
+
+test "a tear counts wherever it is, even once batter has filled it" {
+  filling = each(Cell {}, Cell { scraps: 9 }, Cell { wet: 10 }, golden)
+  var cells = golden_where((x, y) => is_within(10, x, y))
+  cells[grid.center + each(0, 15)] = Cell { ..filling, was_torn: true }
+  expect Measures.of(cells).torn_spots == 1
+}
+
+test "of two equal pieces, the one that starts nearer the top is judged, and then the left one" {
+  (right, down) = each((12, 0), (-12, 1))
+  cells = drawn((x, y) => {
+    if is_within(5, x, y) { return golden }
+    if is_within(5, x - right, y - down) { Cell { wet: 20 } } else { Cell {} }
+  })
+
+  expect Measures.of(cells) is Measures { piece_count: 2, diameter: 10, shade: 45, raw: 0, .. }
+}
+
+test "tatters are measured as a slow model measures them" (seed: Int, cover: Percent) {
+  for cells in [tattered(seed, cover), tattered(seed, 60)] {
+    expect model.measures(cells).has(Measures.of(cells))
+  }
 }

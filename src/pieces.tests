@@ -1,4 +1,6 @@
-import ./shapes { drawn, golden_where, is_within }
+import ./measure { Percent }
+import ./model
+import ./shapes { drawn, golden, golden_where, is_within, tattered }
 
 fn sizes(cells: [Cell]) -> List<Int> { all_pieces(cells).map(piece => Int(piece.size)).sorted() }
 
@@ -16,34 +18,37 @@ test "scraps aren't a piece" {
   expect largest(all_pieces(cells)).is_empty()
 }
 
-// The model gives each point a label, and lowers it to a neighbor's until nothing changes.
-fn model_sizes(points: [(Int, Int)]) -> List<Int> {
-  var labels = List.filled_by(points.size, index => Int(index)), has_changed = true
-  while has_changed {
-    has_changed = false
-    for i, a in points {
-      for j, b in points {
-        if (a.0 - b.0).abs() + (a.1 - b.1).abs() == 1 and labels[j] < labels[i] {
-          labels[i] = labels[j]
-          has_changed = true
-        }
-      }
-    }
-  }
+test "wet batter or a healed scar holds two cells together, and scraps or a hole don't" {
+  (between, expected) = each(
+    (Cell { wet: 1 }, 3),
+    (Cell { set: 1, was_torn: true }, 3),
+    (Cell { scraps: 30 }, 1),
+    (Cell { was_torn: true }, 1),
+  )
 
-  Set.of(labels).map(label => Int(labels.count(other => other == label))).sorted()
+  var cells = golden_where((x, y) => x.abs() == 1 and y == 0)
+  cells[grid.center] = between
+  expect largest(all_pieces(cells)).size == expected
 }
 
-test "the pieces match a slow model's" (rows: [u8; 8]) {
-  var points = List<(Int, Int)>()
-  for y, row in rows {
-    for x in 0..8 {
-      if ((row >> x) & 1) == 1 { points.push((x, y)) }
-    }
-  }
+test "a piece can reach the rim, and doesn't wrap round to the far side" {
+  expect sizes(golden_where((x, y) => grid.spot_at(x, y) is not none)) == [grid.spots.size]
+  expect sizes(golden_where((x, y) => x.abs() == 21 and y.abs() <= 4)) == [9, 9]
+}
 
-  cells = golden_where((x, y) => points.has((x, y)))
-  expected = model_sizes(points)
-  expect sizes(cells) == expected
-  expect largest(all_pieces(cells)).size == (expected.last() else 0)
+fn expect_same_as_model(cells: [Cell]) {
+  (found, expected) = (all_pieces(cells), model.pieces(cells))
+  expect found.map(piece => piece.map(spot => Int(spot)).sorted()).sorted() == expected
+  expect largest(found).size == (expected.map(piece => piece.size).max() else 0)
+}
+
+test "the pieces of a small patch match a slow model's" (rows: [u8; 8]) {
+  expect_same_as_model(
+    golden_where((x, y) => 0 <= x < 8 and 0 <= y < 8 and ((rows[y] >> x) & 1) == 1)
+  )
+}
+
+test "the pieces of a whole griddle of tatters match a slow model's" (seed: Int, cover: Percent) {
+  expect_same_as_model(tattered(seed, cover))
+  expect_same_as_model(tattered(seed, 60))
 }
