@@ -37,8 +37,21 @@ pub table Side | x: Int | y: Int {
 }
 
 pub fn neighbor(spot: Spot, side: Side) -> Spot? {
+  claim if result is some(next) { is_on_griddle(next) and share_a_side(spot, next) }
+
   (x, y) = offset(spot)
   spot_at(x + side.x, y + side.y)
+}
+
+pub spec fn share_a_side(a: Spot, b: Spot) -> Bool {
+  opaque
+  (a % width - b % width).abs() + (a / width - b / width).abs() == 1
+}
+
+pub proof fn no_neighbor_is_missed(spot: Spot, next: Spot) {
+  require share_a_side(spot, next), is_on_griddle(next)
+
+  claim any side in Side.all { neighbor(spot, side) == next }
 }
 
 // Returns how much a step to this side adds to the squared distance from the center, or 0 if it

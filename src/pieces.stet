@@ -1,29 +1,118 @@
 // The connected pieces of a dosa. Cells hold together along a side, and not at a corner.
-import graph { Graph }
 import ./batter { Cell }
-import ./grid { Side, Spot }
+import ./grid { Side, Spot, share_a_side }
+
+// Scraps lie loose, so they aren't part of the sheet.
+spec fn is_sheet(cells: [Cell], spot: Spot) -> Bool {
+  grid.is_on_griddle(spot) and spot < cells.size and cells[spot].wet + cells[spot].set > 0
+}
+
+// These are different spots of the sheet, and each after the first is beside an earlier one. Any
+// connected patch can be listed in that way.
+pub spec fn holds_together(cells: [Cell], spots: [Spot]) -> Bool {
+  spots.all_distinct(spot => spot)
+    and spots.all(spot => is_sheet(cells, spot))
+    and every later in 1..spots.size {
+      any earlier in 0..later { share_a_side(spots[earlier], spots[later]) }
+    }
+}
+
+// A piece holds together, and no more of the sheet is joined to it.
+pub spec fn is_piece(cells: [Cell], spots: [Spot]) -> Bool {
+  spots.size > 0 and holds_together(cells, spots) and every spot in spots {
+    every next: Spot {
+      if share_a_side(spot, next) and is_sheet(cells, next) { spots.has(next) }
+    }
+  }
+}
 
 // Returns the spots of each piece.
 pub fn all_pieces(cells: [Cell]) -> List<List<Spot>> {
   require cells.size == grid.spot_count
 
-  joins = Graph.filled_by(grid.spot_count, (edit edges, spot) => {
-    if cells[spot].depth() == 0 { return }
-    for side in Side.all {
-      if grid.neighbor(spot, side) is some(next) and cells[next].depth() > 0 { edges.add(next) }
+  claim every piece in result { is_piece(cells, piece) }
+
+  // No piece is missed, or found twice.
+  claim every spot: Spot {
+    if is_sheet(cells, spot) { result.count(piece => piece.has(spot)) == 1 }
+  }
+
+  var pieces = List<List<Spot>>(), is_found = List.filled(grid.spot_count, false)
+  for start in 0..grid.spot_count {
+    invariant are_whole_pieces(cells, is_found)
+    invariant every piece in pieces { is_piece(cells, piece) }
+    invariant every spot: Spot {
+      pieces.count(piece => piece.has(spot)) == Int(is_found[spot])
     }
-  })
 
-  components = joins.connected_components()
-  var pieces = List<List<Spot>>()
-  for component in 0..components.count {
-    members = components.members(component)
+    invariant every spot in 0..start {
+      if is_sheet(cells, spot) { is_found[spot] }
+    }
 
-    // Each bare spot is a component too.
-    if cells[members[0]].depth() > 0 { pieces.push(members.map(member => Spot(member))) }
+    if is_found[start] or cells[start].depth() == 0 or not grid.is_on_griddle(start) { continue }
+    pieces.push(piece_around(cells, start, edit is_found))
   }
 
   pieces
+}
+
+spec fn are_whole_pieces(cells: [Cell], is_found: [Bool]) -> Bool {
+  is_found.size == grid.spot_count and every spot: Spot {
+    if is_found[spot] { are_neighbors_found(cells, is_found, spot) }
+  }
+}
+
+spec fn are_neighbors_found(cells: [Cell], is_found: [Bool], spot: Spot) -> Bool {
+  is_found.size == grid.spot_count and every next: Spot {
+    if share_a_side(spot, next) and is_sheet(cells, next) { is_found[next] }
+  }
+}
+
+// Returns the piece that has this spot, and marks all of it as found.
+fn piece_around(cells: [Cell], start: Spot, edit is_found: [Bool]) -> List<Spot> {
+  require cells.size == grid.spot_count, is_found.size == grid.spot_count
+  proved require is_sheet(cells, start), not is_found[start], are_whole_pieces(cells, is_found)
+
+  claim is_piece(cells, result) and result[0] == start
+  claim are_whole_pieces(cells, is_found)
+  claim every spot: Spot { is_found[spot] == ((old is_found)[spot] or result.has(spot)) }
+  claim every spot in result { not (old is_found)[spot] }
+
+  var piece: List<Spot> = [start], searched = 0
+  is_found[start] = true
+  while searched < piece.size {
+    invariant 0 <= searched <= piece.size
+    invariant piece.size > 0 and piece[0] == start
+    invariant holds_together(cells, piece)
+    invariant every spot: Spot { is_found[spot] == ((old is_found)[spot] or piece.has(spot)) }
+    invariant every spot in piece { not (old is_found)[spot] }
+    invariant every at in 0..searched { are_neighbors_found(cells, is_found, piece[at]) }
+
+    here = piece[searched]
+    for done, side in Side.all {
+      // This makes the proof much quicker to find.
+      invariant every at in 0..done {
+        if grid.neighbor(here, Side.all[at]) is some(spot) and is_sheet(cells, spot) {
+          is_found[spot]
+        }
+      }
+
+      next = grid.neighbor(here, side) else continue
+      if is_found[next] or cells[next].depth() == 0 { continue }
+      is_found[next] = true
+      piece.push(next)
+    }
+
+    prove every next: Spot {
+      if share_a_side(here, next) and is_sheet(cells, next) { is_found[next] }
+    } by {
+      grid.no_neighbor_is_missed(here, next)
+    }
+
+    searched += 1
+  }
+
+  piece
 }
 
 // Returns no spots if the whole dosa has been torn to scraps.
