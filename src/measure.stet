@@ -24,6 +24,22 @@ pub data Measures {
 }
 
 pub fn Measures.of(cells: [Cell]) -> Measures {
+  require cells.size == grid.spot_count
+
+  // A dosa is judged on its largest connected piece, and what's torn off doesn't count.
+  spec judged = pieces.largest(pieces.all_pieces(cells))
+  claim pieces.is_largest_piece(cells, judged) by { pieces.the_largest_piece_is_found(cells) }
+  claim if not judged.is_empty() { describes(result, judged.map(spot => cells[spot])) }
+  claim if not judged.is_empty() {
+    result.roundness == roundness(judged)
+      and result.evenness == evenness(judged.map(spot => cells[spot]))
+  }
+
+  claim if judged.is_empty() { result == Measures { torn_spots: result.torn_spots } }
+
+  // Tears count wherever they are, filled or not.
+  claim result.torn_spots == cells.count(cell => cell.was_torn)
+
   found = pieces.all_pieces(cells)
   counts = Measures { piece_count: found.size, torn_spots: cells.count(cell => cell.was_torn) }
   spots = pieces.largest(found)
@@ -31,13 +47,39 @@ pub fn Measures.of(cells: [Cell]) -> Measures {
   piece = spots.map(spot => cells[spot])
   Measures {
     ..counts,
-    diameter: (2.0 * radius_of(spots.size)).round().to_int() else panic("a size isn't a number"),
+    diameter: diameter_of(spots.size),
     roundness: roundness(spots),
     evenness: evenness(piece),
     shade: piece.sum(cell => cell.browning) / (piece.size * batter.shade),
     raw: percent(piece.count(cell => cell.wet > 0), piece.size),
     burnt: percent(piece.count(cell => cell.is_burnt()), piece.size),
   }
+}
+
+spec fn describes(measures: Measures, piece: [Cell]) -> Bool {
+  browning = piece.sum(cell => cell.browning)
+  one_shade = piece.size * batter.shade
+  is_diameter_of(measures.diameter, piece.size)
+    and measures.shade * one_shade <= browning < (measures.shade + 1) * one_shade
+    and is_nearest_percent(measures.raw, piece.count(cell => cell.wet > 0), piece.size)
+    and is_nearest_percent(measures.burnt, piece.count(cell => cell.is_burnt()), piece.size)
+}
+
+// A circle of this area is this wide, to the nearest centimeter.
+spec fn is_diameter_of(diameter: Int, area: Int) -> Bool {
+  (F64(diameter) - 2.0 * (F64(area) / pi).sqrt()).abs() <= 0.501
+}
+
+spec fn is_nearest_percent(rounded: Int, part: Int, whole: Int) -> Bool {
+  2 * (rounded * whole - 100 * part).abs() <= whole
+}
+
+fn diameter_of(area: Size) -> Size {
+  require area <= grid.spot_count
+
+  claim is_diameter_of(result, area)
+
+  (2.0 * radius_of(area)).round().to_int() else panic("a size isn't a number")
 }
 
 fn radius_of(area: Size) -> F64 { (F64(area) / pi).sqrt() }
@@ -57,4 +99,8 @@ fn evenness(piece: [Cell]) -> Percent {
   percent(total * total, piece.size * piece.sum(cell => cell.depth() * cell.depth()))
 }
 
-fn percent(part: Size, whole: Size) -> Percent { (100 * part + whole / 2) / whole }
+fn percent(part: Size, whole: Size) -> Percent {
+  claim is_nearest_percent(result, part, whole)
+
+  (100 * part + whole / 2) / whole
+}

@@ -26,6 +26,14 @@ pub spec fn is_piece(cells: [Cell], spots: [Spot]) -> Bool {
   }
 }
 
+// Nothing larger holds together, whichever spots are picked. With no sheet left, there are no
+// spots.
+pub spec fn is_largest_piece(cells: [Cell], spots: [Spot]) -> Bool {
+  (spots.is_empty() or is_piece(cells, spots)) and every patch: List<Spot> {
+    if holds_together(cells, patch) { patch.size <= spots.size }
+  }
+}
+
 // Returns the spots of each piece.
 pub fn all_pieces(cells: [Cell]) -> List<List<Spot>> {
   require cells.size == grid.spot_count
@@ -121,4 +129,32 @@ pub fn largest(pieces: [List<Spot>]) -> List<Spot> {
   claim every piece in pieces { piece.size <= result.size }
 
   pieces.max_by(piece => piece.size) else []
+}
+
+pub proof fn the_largest_piece_is_found(cells: [Cell]) {
+  require cells.size == grid.spot_count
+
+  claim is_largest_piece(cells, largest(all_pieces(cells)))
+
+  found = all_pieces(cells)
+  most = largest(found).size
+  prove every patch: List<Spot> {
+    if holds_together(cells, patch) and patch.size > 0 { patch.size <= most }
+  } by {
+    prove is_sheet(cells, patch[0])
+    prove found.count(piece => piece.has(patch[0])) == 1
+    if found.first_where(piece => piece.has(patch[0])) is some(home) {
+      a_patch_fits_in_its_piece(cells, patch, home)
+    }
+  }
+}
+
+proof fn a_patch_fits_in_its_piece(cells: [Cell], patch: [Spot], piece: [Spot]) {
+  require holds_together(cells, patch), is_piece(cells, piece), patch.size > 0, piece.has(patch[0])
+
+  claim patch.size <= piece.size
+
+  prove every at in 0..patch.size { piece.has(patch[at]) }
+
+  pigeonhole(patch, spot => spot, piece)
 }
