@@ -33,6 +33,18 @@ pub type Kitchen {
   }
   // Each plate goes to its own order, and no order is skipped or served twice.
   claim every turn in 0..@plates.size { @plates[turn].order == @orders[turn] }
+  // What's judged is the dosa on the plate.
+  claim every plate in @plates { plate.measures == Measures.of(plate.dosa.cells) }
+  // Nothing changes an order, or a plate that has been served.
+  claim every method {
+    @orders == old @orders and (old @plates).is_prefix_of(@plates)
+  }
+  // Only serving adds a plate, or takes a dosa off the griddle.
+  claim every method except [serve] {
+    @plates == old @plates and if old @stage is :cooking(_) { @stage is :cooking(_) }
+  }
+  // Only time changes the iron, so the next order inherits the cool patch.
+  claim every method except [tick] { @griddle == old @griddle }
 
 pub fn Kitchen.new(edit rng: random.Rng) -> Kitchen {
   Kitchen { orders: breakfast(edit rng), griddle: Griddle.new(), ladle: Ladle.new() }
@@ -57,7 +69,8 @@ pub fn Kitchen.adjust(edit self, adjustment: Adjustment) {
 }
 
 pub fn Kitchen.tick(edit self) {
-  claim @plates == old @plates
+  // Time stands still while a plate is on show.
+  claim if old @stage is :served { self == old self }
 
   match edit @stage {
     :waiting => @griddle.tick_bare()
@@ -79,9 +92,9 @@ pub fn Kitchen.serve(edit self) {
   // The dosa goes on a plate of its own, exactly as it was on the griddle.
   claim if old @stage is :cooking(made) {
     @plates.size == old @plates.size + 1 and @plates[old @plates.size].dosa == made
+  } else {
+    self == old self
   }
-
-  claim @plates[..old @plates.size] == old @plates
 
   :cooking(dosa) = @stage else return
   @plates.push(Plate { order: @order(), dosa, measures: Measures.of(dosa.cells) })
