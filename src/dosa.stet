@@ -3,7 +3,7 @@ import random
 import ./batter { Cell, Units, ladleful }
 import ./grid { Side, Spot }
 import ./heat { Heat }
-import ./ladle { Contact, Ladle }
+import ./ladle { Contact, Ladle, a_lighter_ladle_rides_higher }
 
 pub type Dosa {
   pub readonly cells: List<Cell>,
@@ -67,7 +67,45 @@ pub fn Dosa.spread(edit self, ladle: Ladle) {
     if (old @cells)[spot].set == 0 { has_same_set_layer(@cells[spot], (old @cells)[spot]) }
   }
 
-  for contact in ladle.contacts() { @press(contact) }
+  // Only batter that's under the ladle can tear.
+  claim every spot in 0..grid.spot_count {
+    if not ladle.touches(spot) { has_same_set_layer(@cells[spot], (old @cells)[spot]) }
+  }
+
+  // It tears exactly where it's pushed too hard.
+  claim every spot in 0..grid.spot_count {
+    if tears(ladle, spot, (old @cells)[spot]) {
+      @cells[spot].set == 0 and @cells[spot].was_torn
+    } else {
+      has_same_set_layer(@cells[spot], (old @cells)[spot])
+    }
+  }
+
+  contacts = ladle.contacts()
+  for done, contact in contacts {
+    invariant every spot in 0..grid.spot_count {
+      if tears(ladle, spot, (old @cells)[spot])
+          and contacts[..done].any(past => past.spot == spot) {
+        @cells[spot].set == 0 and @cells[spot].was_torn
+      } else {
+        has_same_set_layer(@cells[spot], (old @cells)[spot])
+      }
+    }
+
+    @press(contact)
+  }
+}
+
+pub spec fn tears(ladle: Ladle, spot: Spot, cell: Cell) -> Bool {
+  ladle.contact_at(spot) is some(contact) and is_pushed_too_hard(cell, contact)
+}
+
+pub proof fn less_pressure_never_tears_more(lighter: Ladle, harder: Ladle, spot: Spot, cell: Cell) {
+  require lighter.is_no_harder_than(harder)
+
+  claim if tears(lighter, spot, cell) { tears(harder, spot, cell) }
+
+  a_lighter_ladle_rides_higher(lighter, harder, spot)
 }
 
 // Returns the greatest strain on any batter that's under the ladle.

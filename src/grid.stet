@@ -70,9 +70,17 @@ pub fn next_outward(spot: Spot) -> Spot {
 // Every spot on the griddle, from the center outward.
 pub const spots: List<Spot> = spots_from_center()
 
+pub proof fn spots_are_the_griddle() {
+  claim every spot: Spot { spots.has(spot) == is_on_griddle(spot) }
+}
+
 fn spots_from_center() -> List<Spot> {
+  claim every spot: Spot { result.has(spot) == is_on_griddle(spot) }
+
   var found = List<Spot>()
   for spot in 0..spot_count {
+    invariant every other: Spot { found.has(other) == (other < spot and is_on_griddle(other)) }
+
     if is_on_griddle(spot) { found.push(spot) }
   }
 

@@ -84,15 +84,78 @@ pub fn Ladle.position(self) -> (F64, F64) {
 
 // Returns the spots that it touches, starting with the nearest to the griddle's center.
 pub fn Ladle.contacts(self) -> List<Contact> {
+  claim every contact in result { @contact_at(contact.spot) == contact }
+  claim every spot: Spot {
+    if @contact_at(spot) is some(contact) { result.has(contact) }
+  }
+
   if @is_lifted { return [] }
-  (bowl_x, bowl_y) = @position()
+  bowl = @position()
+  proof grid.spots_are_the_griddle()
   grid.spots.filter_map(spot => {
-    (x, y) = grid.offset(spot)
-    squared = (F64(x) - bowl_x).powi(2) + (F64(y) - bowl_y).powi(2)
+    squared = squared_distance(bowl, spot)
     if squared > bowl_radius * bowl_radius { return none }
-    rise = (squared * bowl_curve * F64(@pressure.gap)).to_int()
-      else panic("the bowl's height isn't a number")
-    clearance = @pressure.gap + rise
-    some(Contact { spot, clearance, safe_depth: clearance + give })
+    some(Contact.new(spot, squared, @pressure))
   })
+}
+
+pub spec fn Ladle.touches(self, spot: Spot) -> Bool {
+  not @is_lifted
+    and grid.is_on_griddle(spot)
+    and 0.0 <= squared_distance(@position(), spot) <= bowl_radius * bowl_radius
+}
+
+pub spec fn Ladle.contact_at(self, spot: Spot) -> Contact? {
+  if not @touches(spot) { return none }
+  Contact.new(spot, squared_distance(@position(), spot), @pressure)
+}
+
+fn squared_distance(bowl: (F64, F64), spot: Spot) -> F64 {
+  (x, y) = grid.offset(spot)
+  (F64(x) - bowl.0).powi(2) + (F64(y) - bowl.1).powi(2)
+}
+
+// `squared` is the square of the spot's distance from the middle of the bowl.
+fn Contact.new(spot: Spot, squared: F64, pressure: Pressure) -> Contact {
+  require 0.0 <= squared <= bowl_radius * bowl_radius
+
+  claim never panics
+
+  rise = (squared * bowl_curve * F64(pressure.gap)).to_int()
+    else panic("the bowl's height isn't a number")
+  clearance = pressure.gap + rise
+  Contact { spot, clearance, safe_depth: clearance + give }
+}
+
+// The two are alike, except that this one may press less hard.
+pub spec fn Ladle.is_no_harder_than(self, other: Ladle) -> Bool {
+  Int(@pressure) <= Int(other.pressure) and Ladle { ..self, pressure: other.pressure } == other
+}
+
+pub proof fn a_lighter_ladle_rides_higher(lighter: Ladle, harder: Ladle, spot: Spot) {
+  require lighter.is_no_harder_than(harder)
+
+  claim if lighter.contact_at(spot) is some(high) {
+    harder.contact_at(spot) is some(low)
+      and high.clearance >= low.clearance
+      and high.safe_depth >= low.safe_depth
+  }
+
+  if lighter.touches(spot) {
+    squared = squared_distance(lighter.position(), spot)
+    less_pressure_leaves_more_room(spot, squared, lighter.pressure, harder.pressure)
+  }
+}
+
+proof fn less_pressure_leaves_more_room(spot: Spot, squared: F64, less: Pressure, more: Pressure) {
+  require 0.0 <= squared <= bowl_radius * bowl_radius, Int(less) <= Int(more)
+
+  claim Contact.new(spot, squared, less).clearance >= Contact.new(spot, squared, more).clearance
+
+  if less != more {
+    prove less.gap > more.gap
+    prove squared * bowl_curve * F64(less.gap) >= squared * bowl_curve * F64(more.gap) - 0.001 by {
+      cases less, more
+    }
+  }
 }

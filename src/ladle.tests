@@ -37,3 +37,31 @@ test "it touches the griddle unless it's lifted" (moves: List<(Adjustment, u8)>)
     expect ladle.contacts().is_empty() == ladle.is_lifted
   }
 }
+
+test "the bowl is lowest in its middle, and rises to its edge" {
+  (pressure, heights) = each(
+    (Pressure.light, [18, 21, 33, 52]),
+    (Pressure.steady, [13, 15, 23, 37]),
+    (Pressure.firm, [10, 12, 18, 28]),
+    (Pressure.hard, [7, 8, 12, 20]),
+  )
+
+  rightward = Ladle { pressure }.contacts().filter(contact => 0 <= contact.spot - grid.center <= 21)
+  expect rightward.map(contact => Int(contact.clearance)) == heights
+  expect rightward.all(contact => contact.safe_depth == contact.clearance + 3)
+}
+
+test "wherever it is, it presses the spots within 3.2 cm of its middle, from the inside out" {
+  for reach in 0..=max_reach by 9 {
+    for angle in 0..steps_per_turn by 5 {
+      (radians, centimeters) = ((2.5 * F64(angle)).to_radians(), F64(reach) / 16.0)
+      (middle_x, middle_y) = (centimeters * radians.cos(), centimeters * radians.sin())
+      pressed = Ladle { angle, reach }.contacts().map(contact => contact.spot)
+      expect pressed == grid.spots.filter(spot => {
+        (F64(spot % 43 - 21) - middle_x).hypot(F64(spot / 43 - 21) - middle_y) <= 3.2
+      })
+
+      expect pressed.map(spot => grid.distance_squared(spot)).is_sorted()
+    }
+  }
+}
