@@ -3,7 +3,9 @@ import random
 import ./batter { Cell, Units, ladleful }
 import ./grid { Side, Spot }
 import ./heat { Heat }
-import ./ladle { Contact, Ladle, a_lighter_ladle_rides_higher }
+import ./ladle {
+  Contact, Ladle, a_lighter_ladle_rides_higher, pressure_never_steers, steps_per_tick,
+}
 
 pub type Dosa {
   pub readonly cells: List<Cell>,
@@ -75,7 +77,7 @@ pub fn Dosa.spread(edit self, ladle: Ladle) {
   // It tears exactly where it's pushed too hard.
   claim every spot in 0..grid.spot_count {
     if tears(ladle, spot, (old @cells)[spot]) {
-      @cells[spot].set == 0 and @cells[spot].was_torn
+      is_torn_open(@cells[spot])
     } else {
       has_same_set_layer(@cells[spot], (old @cells)[spot])
     }
@@ -86,7 +88,7 @@ pub fn Dosa.spread(edit self, ladle: Ladle) {
     invariant every spot in 0..grid.spot_count {
       if tears(ladle, spot, (old @cells)[spot])
           and contacts[..done].any(past => past.spot == spot) {
-        @cells[spot].set == 0 and @cells[spot].was_torn
+        is_torn_open(@cells[spot])
       } else {
         has_same_set_layer(@cells[spot], (old @cells)[spot])
       }
@@ -96,16 +98,60 @@ pub fn Dosa.spread(edit self, ladle: Ladle) {
   }
 }
 
-pub spec fn tears(ladle: Ladle, spot: Spot, cell: Cell) -> Bool {
+spec fn tears(ladle: Ladle, spot: Spot, cell: Cell) -> Bool {
   ladle.contact_at(spot) is some(contact) and is_pushed_too_hard(cell, contact)
 }
 
+// Moves the ladle on by one tick, and spreads at each step of the way.
+pub fn Dosa.sweep(edit self, edit ladle: Ladle) {
+  claim every spot in 0..grid.spot_count {
+    if tears_in_a_tick(old ladle, spot, (old @cells)[spot]) {
+      is_torn_open(@cells[spot])
+    } else {
+      has_same_set_layer(@cells[spot], (old @cells)[spot])
+    }
+  }
+
+  for done in 0..steps_per_tick {
+    invariant ladle == (old ladle).after(done)
+    invariant every spot in 0..grid.spot_count {
+      if any step in 1..=done { tears((old ladle).after(step), spot, (old @cells)[spot]) } {
+        is_torn_open(@cells[spot])
+      } else {
+        has_same_set_layer(@cells[spot], (old @cells)[spot])
+      }
+    }
+
+    ladle.step()
+    @spread(ladle)
+  }
+}
+
+pub spec fn tears_in_a_tick(ladle: Ladle, spot: Spot, cell: Cell) -> Bool {
+  // Only set batter tears, and only where a lowered ladle passes.
+  claim if result {
+    cell.set > 0
+      and not ladle.is_lifted
+      and any step in 1..=steps_per_tick { ladle.after(step).touches(spot) }
+  }
+
+  any step in 1..=steps_per_tick { tears(ladle.after(step), spot, cell) }
+}
+
+// This is about one tick. Over many, a lighter ladle leaves thicker batter, which sets deeper.
 pub proof fn less_pressure_never_tears_more(lighter: Ladle, harder: Ladle, spot: Spot, cell: Cell) {
   require lighter.is_no_harder_than(harder)
 
   claim if tears(lighter, spot, cell) { tears(harder, spot, cell) }
+  claim if tears_in_a_tick(lighter, spot, cell) { tears_in_a_tick(harder, spot, cell) }
 
   a_lighter_ladle_rides_higher(lighter, harder, spot)
+  prove every step in 1..=steps_per_tick {
+    if tears(lighter.after(step), spot, cell) { tears(harder.after(step), spot, cell) }
+  } by {
+    pressure_never_steers(lighter, harder, step)
+    a_lighter_ladle_rides_higher(lighter.after(step), harder.after(step), spot)
+  }
 }
 
 // Returns the greatest strain on any batter that's under the ladle.
@@ -134,7 +180,7 @@ fn Dosa.press(edit self, contact: Contact) {
   // Set batter that's pushed too hard tears, and all other set batter stays as it was.
   claim every spot in 0..grid.spot_count {
     if spot == contact.spot and is_pushed_too_hard((old @cells)[spot], contact) {
-      @cells[spot].set == 0 and @cells[spot].was_torn
+      is_torn_open(@cells[spot])
     } else {
       has_same_set_layer(@cells[spot], (old @cells)[spot])
     }
@@ -150,8 +196,11 @@ fn Dosa.press(edit self, contact: Contact) {
 }
 
 spec fn has_same_set_layer(a: Cell, b: Cell) -> Bool {
-  a.set == b.set and a.browning == b.browning and a.was_torn == b.was_torn
+  a.set == b.set and a.warmth == b.warmth and a.browning == b.browning and a.was_torn == b.was_torn
 }
+
+// Any batter that fills the hole starts to cook afresh.
+spec fn is_torn_open(cell: Cell) -> Bool { has_same_set_layer(cell, Cell { was_torn: true }) }
 
 // Rips the set layer off the iron, and leaves it crumpled on the outer side of the hole.
 fn Dosa.tear(edit self, spot: Spot) {

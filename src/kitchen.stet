@@ -1,8 +1,11 @@
 // One breakfast, from the first pour to the last plate.
 import random
-import ./dosa { Dosa }
+import ./batter { Cell }
+import ./dosa { Dosa, tears_in_a_tick }
+import ./grid { Spot }
 import ./griddle { Griddle }
-import ./ladle { Adjustment, Ladle, steps_per_tick }
+import ./heat { Heat }
+import ./ladle { Adjustment, Ladle }
 import ./measure { Measures, Percent }
 import ./orders { Order, breakfast, order_count }
 import ./verdict
@@ -72,20 +75,34 @@ pub fn Kitchen.tick(edit self) {
   // Time stands still while a plate is on show.
   claim if old @stage is :served { self == old self }
 
+  // A cell tears exactly if the ladle pushes it too hard on its way. It then cooks just once, by
+  // the batter that's left on it and the heat that's under it.
+  claim if old @stage is :cooking(before) {
+    @stage is :cooking(after) and every spot: Spot {
+      is_torn = tears_in_a_tick(old @ladle, spot, before.cells[spot])
+      layer = if is_torn { Cell { was_torn: true } } else { before.cells[spot] }
+      has_cooked_from(after.cells[spot], layer, (old @griddle).iron[spot])
+    }
+  }
+
   match edit @stage {
     :waiting => @griddle.tick_bare()
     :cooking(dosa) => {
-      for _ in 0..steps_per_tick {
-        @ladle.step()
-        dosa.spread(@ladle)
-      }
-
+      dosa.sweep(edit @ladle)
       dosa.settle()
       dosa.cook(@griddle.iron)
       @griddle.tick_under(dosa.cells)
     }
     :served => {}
   }
+}
+
+// Wet batter and scraps may have come or gone first, but the rest of `layer` stayed as it was.
+spec fn has_cooked_from(cell: Cell, layer: Cell, iron: Heat) -> Bool {
+  wet = cell.depth() - layer.set
+  0 <= wet
+    and cell.depth() <= batter.ladleful
+    and cell == Cell { ..layer, wet, scraps: cell.scraps }.cooked(iron)
 }
 
 pub fn Kitchen.serve(edit self) {

@@ -123,3 +123,37 @@ test "half a minute of wild keys loses no batter, and what's left can be judged"
   expect plate.dosa.cells.sum(cell => cell.wet + cell.set + cell.scraps) == 9000
   expect plate.measures.torn_spots > 0 and plate.stars() == 0
 }
+
+// Returns the spots of the dosa on the griddle that have ever torn.
+fn Kitchen.torn_spots(self) -> Set<Spot> {
+  :cooking(dosa) = @stage else panic("it has left the griddle")
+  Set.of(grid.spots.filter(spot => dosa.cells[spot].was_torn))
+}
+
+test "at any moment of a slow spiral, easing off tears nothing more in the next tick" {
+  var kitchen = new_kitchen(), spared = 0
+  for _ in 0..each(1..4) { kitchen.adjust(:press_harder) }
+  kitchen.pour()
+  for tick in 0..400 {
+    if tick % 24 == 0 { kitchen.adjust(:widen) }
+    var eased = copy kitchen
+    eased.adjust(:ease_off)
+    eased.tick()
+    kitchen.tick()
+    expect kitchen.torn_spots().has_all(eased.torn_spots())
+    spared += kitchen.torn_spots().size - eased.torn_spots().size
+  }
+
+  expect spared > 0
+}
+
+test "a slow spiral tears less in all at a lighter pressure" {
+  counts = [0, 1, 2, 3].map(presses => {
+    var kitchen = new_kitchen()
+    for _ in 0..presses { kitchen.adjust(:press_harder) }
+    cook.spiral(edit kitchen, :small, beat: 24)
+    kitchen.torn_spots().size
+  })
+
+  expect 0 < counts[0] < counts[1] < counts[2] < counts[3]
+}

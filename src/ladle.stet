@@ -74,6 +74,15 @@ pub fn Ladle.step(edit self) {
   @reach += (@aim - @reach).sign()
 }
 
+pub spec fn Ladle.after(self, steps: Int) -> Ladle {
+  claim result.is_lifted == @is_lifted
+
+  if steps <= 0 { return self }
+  var moved = @after(steps - 1)
+  moved.step()
+  moved
+}
+
 pub fn Ladle.reach_cm(self) -> F64 { F64(@reach) / F64(notches_per_cm) }
 
 // Returns how far the middle of the bowl is to the right of the griddle's center, and below it.
@@ -130,6 +139,14 @@ fn Contact.new(spot: Spot, squared: F64, pressure: Pressure) -> Contact {
 // The two are alike, except that this one may press less hard.
 pub spec fn Ladle.is_no_harder_than(self, other: Ladle) -> Bool {
   Int(@pressure) <= Int(other.pressure) and Ladle { ..self, pressure: other.pressure } == other
+}
+
+pub proof fn pressure_never_steers(lighter: Ladle, harder: Ladle, steps: Int) {
+  require lighter.is_no_harder_than(harder)
+
+  claim lighter.after(steps).is_no_harder_than(harder.after(steps))
+
+  if steps > 0 { pressure_never_steers(lighter, harder, steps - 1) }
 }
 
 pub proof fn a_lighter_ladle_rides_higher(lighter: Ladle, harder: Ladle, spot: Spot) {
