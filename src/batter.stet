@@ -84,3 +84,44 @@ pub proof fn thinner_or_hotter_is_never_slower(a: Cell, a_iron: Heat, b: Cell, b
 
   quotient_bound(searing_heat(a_iron), a.depth() + crust, browning_rate(b.depth(), b_iron))
 }
+
+// Returns wet batter of this depth after it has lain still for a tick at each of these heats.
+spec fn cooked_from_wet(depth: Units, heats: [Heat]) -> Cell {
+  claim result.depth() == depth
+
+  last = heats.last() else return Cell { wet: depth }
+  cooked_from_wet(depth, heats[..heats.size - 1]).cooked(last)
+}
+
+pub proof fn batter_sets_by_the_heat_that_it_has_taken_in(depth: Units, heats: [Heat]) {
+  cell = cooked_from_wet(depth, heats)
+  taken_in = heats.sum(iron => iron - boiling)
+  claim cell.set == min(taken_in / heat_to_set, depth)
+  claim if cell.wet > 0 { cell.warmth == taken_in % heat_to_set }
+
+  if heats.size > 0 {
+    batter_sets_by_the_heat_that_it_has_taken_in(depth, heats[..heats.size - 1])
+  }
+}
+
+// The heat may rise and fall in any way, as long as the thinner batter is never on cooler iron.
+pub proof fn thinner_or_hotter_stays_ahead(thin: Units, hot: [Heat], thick: Units, cool: [Heat]) {
+  require 0 < thin <= thick, hot.size == cool.size, every at in 0..hot.size { hot[at] >= cool[at] }
+
+  ahead = cooked_from_wet(thin, hot)
+  behind = cooked_from_wet(thick, cool)
+  claim ahead.wet <= behind.wet and (ahead.wet == 0 or ahead.set >= behind.set)
+  claim ahead.browning >= behind.browning
+
+  batter_sets_by_the_heat_that_it_has_taken_in(thin, hot)
+  batter_sets_by_the_heat_that_it_has_taken_in(thick, cool)
+  if hot.size > 0 {
+    last = hot.size - 1
+    thinner_or_hotter_stays_ahead(thin, hot[..last], thick, cool[..last])
+    a = cooked_from_wet(thin, hot[..last])
+    b = cooked_from_wet(thick, cool[..last])
+    if a.set > 0 {
+      thinner_or_hotter_is_never_slower(a, hot[last], b, cool[last])
+    }
+  }
+}
