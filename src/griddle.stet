@@ -10,6 +10,8 @@ const set_batter_lag = 20 * ticks_per_second
 const neighbor_lag = 4 * ticks_per_second
 
 pub type Griddle { pub readonly iron: List<Heat> } where iron.size == grid.spot_count
+  // However many dosas it has cooked, it has heat to give the next.
+  claim every here in @iron { here >= boiling + degree }
 
 // Returns a griddle that has had all the time it needs to warm up.
 pub fn Griddle.new() -> Griddle {
@@ -23,16 +25,53 @@ pub fn burner_heat(spot: Spot) -> Heat { hottest - grid.distance_squared(spot) *
 pub fn Griddle.tick_under(edit self, cells: [Cell]) {
   require cells.size == grid.spot_count
 
+  claim @follows(old self, cells)
+
   before = self
-  for spot in grid.spots {
+  proof grid.spots_are_the_griddle()
+  for done, spot in grid.spots {
+    invariant every other: Spot {
+      @iron[other]
+        == if grid.spots[..done].has(other) {
+          before.heat_after(other, cells[other])
+        } else {
+          before.iron[other]
+        }
+    }
+
     @iron[spot] = next_heat(before.evened_out(spot), burner_heat(spot), cells[spot])
   }
 }
 
-pub fn Griddle.tick_bare(edit self) { @tick_under(List.filled(grid.spot_count, Cell {})) }
+pub fn Griddle.tick_bare(edit self) {
+  claim @follows_bare(old self)
+
+  @tick_under(List.filled(grid.spot_count, Cell {}))
+}
+
+// This is what `before` becomes after one tick under these cells.
+pub spec fn Griddle.follows(self, before: Griddle, cells: [Cell]) -> Bool {
+  cells.size == grid.spot_count
+    and every spot: Spot { @iron[spot] == before.heat_after(spot, cells[spot]) }
+}
+
+pub spec fn Griddle.follows_bare(self, before: Griddle) -> Bool {
+  every spot: Spot { @iron[spot] == before.heat_after(spot, Cell {}) }
+}
+
+// Returns a spot's heat after one tick with this cell on it.
+pub spec fn Griddle.heat_after(self, spot: Spot, cell: Cell) -> Int {
+  claim result >= boiling + degree
+
+  if not grid.is_on_griddle(spot) { return @iron[spot] }
+  next_heat(@evened_out(spot), burner_heat(spot), cell)
+}
 
 // Returns a spot's heat after it has traded a little with its neighbors.
 fn Griddle.evened_out(self, spot: Spot) -> Heat {
+  claim never panics
+  claim result >= boiling + degree
+
   here = @iron[spot]
   gap = Side.all.sum(side => if grid.neighbor(spot, side) is some(next) {
     @iron[next] - here
@@ -56,4 +95,38 @@ pub proof fn batter_cools_the_iron(now: Heat, burner: Heat, cell: Cell) {
   require cell.depth() > 0, now >= boiling + degree
 
   claim next_heat(now, burner, cell) < next_heat(now, burner, Cell {})
+}
+
+// `used` and `bare` are two griddles tick by tick, and `loads` is what lay on the first at each.
+pub proof fn a_dosa_leaves_a_cool_patch(used: [Griddle], bare: [Griddle], loads: [List<Cell>]) {
+  require used.size == loads.size + 1, bare.size == used.size, used[0] == bare[0]
+  require every tick, cells in loads {
+    used[tick + 1].follows(used[tick], cells) and bare[tick + 1].follows_bare(bare[tick])
+  }
+
+  end = loads.size
+  claim every spot: Spot { used[end].iron[spot] <= bare[end].iron[spot] }
+  claim every spot: Spot {
+    if end > 0 and grid.is_on_griddle(spot) and loads[end - 1][spot].depth() > 0 {
+      used[end].iron[spot] < bare[end].iron[spot]
+    }
+  }
+
+  if end > 0 {
+    a_dosa_leaves_a_cool_patch(used[..end], bare[..end], loads[..end - 1])
+    prove used[end].follows(used[end - 1], loads[end - 1]) and bare[end].follows_bare(bare[end - 1])
+    prove every spot: Spot {
+      used[end - 1].heat_after(spot, Cell {}) <= bare[end - 1].heat_after(spot, Cell {})
+    } by {
+      cooler_iron_stays_cooler(used[end - 1], bare[end - 1], spot)
+    }
+  }
+}
+
+proof fn cooler_iron_stays_cooler(cool: Griddle, hot: Griddle, spot: Spot) {
+  require every other: Spot { cool.iron[other] <= hot.iron[other] }
+
+  claim cool.heat_after(spot, Cell {}) <= hot.heat_after(spot, Cell {})
+
+  prove cool.evened_out(spot) <= hot.evened_out(spot)
 }

@@ -85,6 +85,16 @@ pub fn Kitchen.tick(edit self) {
     }
   }
 
+  // The iron answers to what's on it, and ends up cooler under any batter than it would have bare.
+  claim if @stage is :waiting { @griddle.follows_bare(old @griddle) }
+  claim if @stage is :cooking(after) {
+    @griddle.follows(old @griddle, after.cells) and every spot: Spot {
+      if after.cells[spot].depth() > 0 {
+        @griddle.iron[spot] < (old @griddle).heat_after(spot, Cell {})
+      }
+    }
+  }
+
   match edit @stage {
     :waiting => @griddle.tick_bare()
     :cooking(dosa) => {

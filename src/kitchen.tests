@@ -124,9 +124,14 @@ test "half a minute of wild keys loses no batter, and what's left can be judged"
   expect plate.measures.torn_spots > 0 and plate.stars() == 0
 }
 
+fn Kitchen.dosa(self) -> Dosa {
+  :cooking(dosa) = @stage else panic("it has left the griddle")
+  dosa
+}
+
 // Returns the spots of the dosa on the griddle that have ever torn.
 fn Kitchen.torn_spots(self) -> Set<Spot> {
-  :cooking(dosa) = @stage else panic("it has left the griddle")
+  dosa = @dosa()
   Set.of(grid.spots.filter(spot => dosa.cells[spot].was_torn))
 }
 
@@ -156,4 +161,32 @@ test "a slow spiral tears less in all at a lighter pressure" {
   })
 
   expect 0 < counts[0] < counts[1] < counts[2] < counts[3]
+}
+
+test "a dosa that's poured on the last one's patch lags behind one on fresh iron, all the way" {
+  var used = new_kitchen(), fresh = new_kitchen()
+  _ = make(edit used, each(Dish.kal, :paper))
+  used.take_next_order()
+  wait(edit used, each(0, 250))
+  pour_and_lift(edit used)
+  pour_and_lift(edit fresh)
+  for tick in 1..=300 {
+    used.tick()
+    fresh.tick()
+    (slow, quick) = (used.dosa(), fresh.dosa())
+    for spot in grid.spots {
+      (behind, ahead) = (slow.cells[spot], quick.cells[spot])
+      expect behind.set <= ahead.set and behind.browning <= ahead.browning
+      if tick < 100 or ahead.depth() == 0 { continue }
+
+      // It can only catch up once it's set right through, or black.
+      expect behind.set < ahead.set or behind.wet == 0
+      expect behind.browning < ahead.browning or behind.browning == 100 * batter.shade
+    }
+  }
+}
+
+fn pour_and_lift(edit kitchen: Kitchen) {
+  kitchen.pour()
+  kitchen.adjust(:lift_or_lower)
 }
