@@ -77,6 +77,29 @@ test "a puddle never gets a star, whenever it's served" {
   }
 }
 
+test "a puddle that's stirred but never widened stays within 16 cm, and gets no star" {
+  var kitchen = new_kitchen()
+  for _ in 0..each(0..4) { kitchen.adjust(:press_harder) }
+  kitchen.pour()
+  wait(edit kitchen, each(12, 100))
+  kitchen.adjust(:lift_or_lower)
+  for _ in 0..45 {
+    wait(edit kitchen, 25)
+    measures = Measures.of(kitchen.dosa().cells)
+    expect measures.diameter <= 16
+    for dish in Dish.all { expect verdict.stars(verdict.points(dish, measures)) == 0 }
+  }
+}
+
+test "one good spiral gets three stars for any dish, on the patch of a smaller or larger dosa" {
+  var used = new_kitchen()
+  _ = make(edit used, each(Dish.benne, :paper))
+  for dish in Dish.all {
+    var kitchen = copy used
+    expect verdict.points(dish, make(edit kitchen, dish)) >= 90
+  }
+}
+
 test "a rushed spiral is small and lumpy" {
   var kitchen = new_kitchen()
   rushed = make(edit kitchen, :masala, beat: 4)

@@ -61,3 +61,8 @@ pub proof fn a_bad_dosa_never_gets_three_stars(dish: Dish, dosa: Measures) {
       and dosa.raw < 10
   }
 }
+
+// Tests show that a dosa is no wider than this unless the ladle's circle has been widened.
+pub proof fn a_puddle_never_fills_an_order(dish: Dish, dosa: Measures) {
+  claim if dosa.diameter <= 16 { stars(points(dish, dosa)) <= 1 }
+}
