@@ -36,3 +36,20 @@ test "it says so if there's no terminal" {
   Terminal.attached = false
   expect main() == 1 and Log.lines.any(line => line.contains("can't use the terminal"))
 }
+
+test "a plate is drawn in the best colors that the terminal has" {
+  // Only a picture in that medium has this: one of the leaf's greens, or a puddle's symbols.
+  (name, value, sign) = each(
+    ("COLORTERM", "truecolor", "38;2;39;100;40"),
+    ("TERM", "xterm-256color", "38;5;22;"),
+    ("TERM", "xterm", "OOOOOOOO"),
+    ("NO_COLOR", "1", "OOOOOOOO"),
+  )
+
+  run_as_written()
+  Env.vars["TERM"] = "xterm-256color"
+  Env.vars[name] = value
+  Stdin.after(1s, " \r")
+  Stdin.after(2s, "q")
+  expect main() == 0 and Stdout.out.contains(sign)
+}

@@ -159,3 +159,38 @@ test "in color, the cool patch is blue and hot iron is red" {
   expect colors(hot, :numbered_colors)[grid.center] == :numbered(52)
   expect colors(cool, :numbered_colors)[grid.center] == :numbered(24)
 }
+
+// Returns the spots that are drawn with this symbol.
+fn spots_with(symbol: Char, scene: Picture) -> List<Spot> {
+  rows = tiles.of_picture(scene, (43, 43), :symbols)
+  grid.spots.filter(spot => rows[spot / 43][spot % 43] == :symbol(symbol))
+}
+
+test "the ring on the griddle is just outside the size of the current order" {
+  var kitchen = new_kitchen()
+  for order in copy kitchen.orders {
+    wanted = order.dish.width.centimeters
+    expect spots_with('\'', griddle(kitchen)) == grid.spots.filter(spot => {
+      wanted.pow(2) <= 4 * grid.distance_squared(spot) < (wanted + 2).pow(2)
+    })
+
+    kitchen.pour()
+    kitchen.serve()
+    kitchen.take_next_order()
+  }
+}
+
+test "the ladle is drawn where it presses, is red once it drags, and is gone when it's lifted" {
+  var kitchen = new_kitchen()
+  cook.spiral(edit kitchen, :medium)
+  (ticks, symbol, color) =
+    each((0, '@', Color.rgb(116, 135, 154)), (200, '!', Color.rgb(240, 48, 32)))
+  kitchen.adjust(:lift_or_lower)
+  cook.wait(edit kitchen, ticks)
+  expect spots_with(symbol, griddle(kitchen)).is_empty()
+
+  kitchen.adjust(:lift_or_lower)
+  (rim, shown) = (spots_with(symbol, griddle(kitchen)), colors(griddle(kitchen), :true_color))
+  pressed = kitchen.ladle.contacts().map(contact => contact.spot)
+  expect rim.size > 15 and rim.all(spot => pressed.has(spot) and shown[spot] == color)
+}

@@ -2,7 +2,9 @@
 import ./cook
 import ./dosa { Dosa }
 import ./measure { Measures }
+import ./orders { Dish }
 import ./tiles
+import ./verdict { Fault }
 
 const up = "\x1b[A"
 const down = "\x1b[B"
@@ -151,22 +153,35 @@ fn Player.expect_review(edit self, made: Dosa, turn: Size) {
   screen = @screen()
   (order, points) = (@app.kitchen.orders[turn], @points_for(made, turn))
   measures = Measures.of(made.cells)
-  lines = [
-    "{order.dish.title} for {order.customer}",
-    "{star_row(points)}  {points} points",
-    "Size     {measures.diameter} cm",
-    "Round    {measures.roundness}%",
-    "Even     {measures.evenness}%",
-    "Browning {measures.shade}, wanted {order.dish.crispness.shade}",
-    "Raw      {measures.raw}%",
-    "Burnt    {measures.burnt}%",
-    if measures.torn_spots == 0 {
-      "Tears    none"
-    } else {
-      "Tears    {measures.torn_spots} cm², {measures.piece_count} piece"
-    },
+  expect screen.contains("{order.dish.title} for {order.customer}")
+  expect screen.contains("{star_row(points)}  {points} points")
+  for (reading, faults) in score_card(order.dish, measures) {
+    cost = faults.sum(fault => fault.cost(order.dish, measures))
+    ending = if cost > 0 { " -{cost}" } else { reading }
+    expect screen.lines().any(line => line.contains(reading) and line.ends_with(ending))
+  }
+
+  worst = verdict.worst_fault(order.dish, measures)
+  expect screen.contains(order.dish.crispness.praise) == (points >= 90)
+  for fault in Fault.all {
+    expect screen.contains(fault.advice) == (worst == fault)
+    expect screen.contains(fault.complaint) == (worst == fault and points < 90)
+  }
+}
+
+// Returns how each line should start, and the faults whose cost it should end with.
+fn score_card(dish: Dish, measures: Measures) -> List<(Text, List<Fault>)> {
+  pieces = measures.piece_count.with_noun("piece", "pieces")
+  tears = if measures.torn_spots == 0 { "none" } else { "{measures.torn_spots} cm², {pieces}" }
+  [
+    ("Size     {measures.diameter} cm", [:small, :large]),
+    ("Round    {measures.roundness}%", [:lopsided]),
+    ("Even     {measures.evenness}%", [:lumpy]),
+    ("Browning {measures.shade}, wanted {dish.crispness.shade}", [:pale, :dark]),
+    ("Raw      {measures.raw}%", [:raw]),
+    ("Burnt    {measures.burnt}%", [:burnt]),
+    ("Tears    {tears}", [:torn]),
   ]
-  for line in lines { expect screen.contains(line) }
 }
 
 test "each dosa is shown as it was made, with its own order and score card" {
@@ -231,6 +246,47 @@ test "a closer look is at the dosa that's highlighted on the table" {
     player.expect_review(made, turn)
     player.press(" {right}")
   }
+}
+
+test "the order beside the griddle is the one that the dosa will be judged against" {
+  var player = Player.new()
+  for turn, order in copy player.app.kitchen.orders {
+    (width, crispness) = (order.dish.width, order.dish.crispness)
+    waiting = player.screen()
+    player.press(" ")
+    cooking = player.screen()
+    for screen in [waiting, cooking] {
+      expect screen.contains("order {turn + 1} of 6")
+      expect screen.contains("{order.dish.title} for {order.customer}")
+      expect screen.contains("{width.name} ({width.centimeters} cm) and {crispness.name}")
+    }
+
+    expect waiting.contains("This size wants {width.pressure.name} pressure.")
+    expect cooking.contains(" 15/{width.centimeters} cm")
+      and cooking.contains(" 0/{crispness.shade}")
+    player.press("\r ")
+    expect player.app.kitchen.plates[turn].order == order
+  }
+}
+
+fn Player.shown_degrees(edit self) -> Int {
+  screen = @screen()
+  (_, some(rest)) = screen.cut_text("The middle is at ") else panic("no heat is shown")
+  rest.cut(' ').0.to_int() else panic("the heat isn't a number")
+}
+
+test "the cool patch fades while the player waits to pour, and a new breakfast has none" {
+  var player = Player.new()
+  player.press(" \r ".repeat(4))
+  _ = player.cook_and_serve()
+  player.press(" ")
+  cooled = player.shown_degrees()
+  player.press("", ticks: 25)
+  expect cooled < player.shown_degrees() < 200
+
+  player.press(" \r n")
+  expect player.shown_degrees() == 230 and player.screen().contains("★ 0 of 18  score 0")
+  expect player.app.kitchen.griddle == Player.new().app.kitchen.griddle
 }
 
 test "nothing cooks or moves while the game is paused" {
