@@ -8,3 +8,9 @@ test "a neighbor is one step away, and never wraps round to the far side" {
     if neighbor(spot, side) is some(next) { expect offset(next) == (x + side.x, y + side.y) }
   }
 }
+
+test "the griddle is a disk, 43 cm across" {
+  for spot in 0..spot_count {
+    expect is_on_griddle(spot) == (F64(spot % 43 - 21).hypot(F64(spot / 43 - 21)) < 21.5)
+  }
+}

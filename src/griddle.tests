@@ -36,3 +36,14 @@ test "the next dosa sets and browns more slowly on the cool patch" {
     expect second.cells[spot].browning < first.cells[spot].browning
   }
 }
+
+test "wet batter draws the most heat, and loose scraps draw none" {
+  expect heat_under(Cell { wet: 9 }) < heat_under(Cell { set: 9 }) < heat_under(Cell {})
+  expect heat_under(Cell { scraps: 9 }) == heat_under(Cell {})
+}
+
+fn heat_under(cell: Cell) -> Heat {
+  var griddle = Griddle.new()
+  griddle.tick_under(List.filled(grid.spot_count, cell))
+  griddle.iron[grid.center]
+}

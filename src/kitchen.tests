@@ -25,6 +25,19 @@ test "only the pressure can be set before the pour" {
   expect kitchen.ladle.reach_cm() == 0.0 and not kitchen.ladle.is_lifted
 }
 
+test "each order starts in the middle at light pressure, which can go up and down before the pour" {
+  var kitchen = new_kitchen()
+  _ = make(edit kitchen, :paper)
+  kitchen.take_next_order()
+  expect kitchen.ladle.pressure == :light
+  expect kitchen.ladle.reach_cm() == 0.0 and not kitchen.ladle.is_lifted
+  for adjustment in [Adjustment.press_harder, :press_harder, :ease_off] {
+    kitchen.adjust(adjustment)
+  }
+
+  expect kitchen.ladle.pressure == :steady
+}
+
 test "breakfast ends after six plates, however often each is served" {
   var kitchen = new_kitchen()
   for _ in 0..8 {

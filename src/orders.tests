@@ -12,3 +12,16 @@ test "one breakfast differs from the next" {
   first = breakfast(edit rng)
   expect breakfast(edit rng) != first
 }
+
+test "the sizes always come in the same order" (seed: u64) {
+  var rng = random.new(seed)
+  expect breakfast(edit rng).map(order => order.dish.width)
+    == [:medium, :small, :large, :medium, :large, :giant]
+}
+
+test "over many breakfasts, every dish and every customer comes" {
+  var rng = random.new(1), orders = List<Order>()
+  for _ in 0..30 { orders.append(breakfast(edit rng)) }
+  expect Set.of(orders.map(order => order.dish)) == Set.of(Dish.all)
+  expect Set.of(orders.map(order => order.customer)) == Set.of(customers)
+}
