@@ -150,7 +150,6 @@ pub proof fn less_pressure_never_tears_more(lighter: Ladle, harder: Ladle, spot:
     if tears(lighter.after(step), spot, cell) { tears(harder.after(step), spot, cell) }
   } by {
     pressure_never_steers(lighter, harder, step)
-    a_lighter_ladle_rides_higher(lighter.after(step), harder.after(step), spot)
   }
 }
 

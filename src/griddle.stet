@@ -114,7 +114,6 @@ pub proof fn a_dosa_leaves_a_cool_patch(used: [Griddle], bare: [Griddle], loads:
 
   if end > 0 {
     a_dosa_leaves_a_cool_patch(used[..end], bare[..end], loads[..end - 1])
-    prove used[end].follows(used[end - 1], loads[end - 1]) and bare[end].follows_bare(bare[end - 1])
     prove every spot: Spot {
       used[end - 1].heat_after(spot, Cell {}) <= bare[end - 1].heat_after(spot, Cell {})
     } by {

@@ -169,10 +169,5 @@ proof fn less_pressure_leaves_more_room(spot: Spot, squared: F64, less: Pressure
 
   claim Contact.new(spot, squared, less).clearance >= Contact.new(spot, squared, more).clearance
 
-  if less != more {
-    prove less.gap > more.gap
-    prove squared * bowl_curve * F64(less.gap) >= squared * bowl_curve * F64(more.gap) - 0.001 by {
-      cases less, more
-    }
-  }
+  if less != more { prove less.gap > more.gap }
 }

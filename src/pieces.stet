@@ -47,8 +47,8 @@ pub fn all_pieces(cells: [Cell]) -> List<List<Spot>> {
 
   var pieces = List<List<Spot>>(), is_found = List.filled(grid.spot_count, false)
   for start in 0..grid.spot_count {
+    // A piece is found all at once, so a new one never runs into an old one.
     invariant are_whole_pieces(cells, is_found)
-    invariant every piece in pieces { is_piece(cells, piece) }
     invariant every spot: Spot {
       pieces.count(piece => piece.has(spot)) == Int(is_found[spot])
     }
@@ -98,7 +98,8 @@ fn piece_around(cells: [Cell], start: Spot, edit is_found: [Bool]) -> List<Spot>
 
     here = piece[searched]
     for done, side in Side.all {
-      // This makes the proof much quicker to find.
+      // These make the proof much quicker to find.
+      invariant holds_together(cells, piece) and searched < piece.size and piece[searched] == here
       invariant every at in 0..done {
         if grid.neighbor(here, Side.all[at]) is some(spot) and is_sheet(cells, spot) {
           is_found[spot]
@@ -141,8 +142,6 @@ pub proof fn the_largest_piece_is_found(cells: [Cell]) {
   prove every patch: List<Spot> {
     if holds_together(cells, patch) and patch.size > 0 { patch.size <= most }
   } by {
-    prove is_sheet(cells, patch[0])
-    prove found.count(piece => piece.has(patch[0])) == 1
     if found.first_where(piece => piece.has(patch[0])) is some(home) {
       a_patch_fits_in_its_piece(cells, patch, home)
     }
