@@ -199,6 +199,14 @@ test "each dosa is shown as it was made, with its own order and score card" {
   expect plates.any(plate => plate.measures.torn_spots > 0)
 }
 
+test "a good dosa of the wrong kind is judged against what was ordered" {
+  var player = Player.new()
+  _ = cook.make(edit player.app.kitchen, :paper)
+  made = copy player.app.kitchen.plates[0].dosa
+  player.expect_review(made, turn: 0)
+  expect player.screen().contains("It's hanging off my plate!")
+}
+
 test "the title bar adds up the stars and the points, once for each plate" {
   var player = Player.new(), stars = 0, score = 0
   for turn in 0..6 {
