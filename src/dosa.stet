@@ -104,6 +104,8 @@ spec fn tears(ladle: Ladle, spot: Spot, cell: Cell) -> Bool {
 
 // Moves the ladle on by one tick, and spreads at each step of the way.
 pub fn Dosa.sweep(edit self, edit ladle: Ladle) {
+  claim ladle == (old ladle).after(steps_per_tick)
+  claim if ladle.is_lifted { @cells == old @cells }
   claim every spot in 0..grid.spot_count {
     if tears_in_a_tick(old ladle, spot, (old @cells)[spot]) {
       is_torn_open(@cells[spot])
