@@ -3,6 +3,7 @@
 ## Open questions
 - SPEC.md doesn't say whether a larger order gets more batter. Here every dosa is one ladleful, so a larger one has to be thinner.
 - It doesn't say how a game ends. Here a breakfast is six orders, customers wait as long as it takes, and nothing is saved.
+- It doesn't say whether less pressure has to be safer for every cell of a whole spiral. Here it is within one tick. But a lighter ladle leaves thicker batter, which sets deeper, so a slow spiral can later tear a few cells that a harder one would have spared.
 
 ## Rules that must always hold
 1. Spreading never makes or loses batter. It moves in whole units, and stays on the griddle.
@@ -16,6 +17,8 @@
 ## Other rules
 - Cells hold together along a side, and not at a corner. Scraps belong to no piece.
 - Roundness, evenness and browning are also judged on the largest piece. Tears count wherever they are, even once wet batter has filled them.
+- If pieces tie for largest, the one that starts nearest the top is judged, and then the leftmost.
+- Wet batter cools the iron more than set batter does, and scraps don't cool it.
 - Thinness has no score of its own. It follows from size and evenness.
 - A dosa starts at 100 points, and its faults can't take it below 0. Stars come at 40, 70 and 90.
 - The sizes come in the order medium, small, large, medium, large, giant. The dishes and customers are drawn at random, with no repeats.
