@@ -43,3 +43,25 @@ test "a ladle that lingers is warned at least half a second before it tears" {
 
   expect warned_ticks >= 13
 }
+
+fn is_torn(kitchen: Kitchen) -> Bool {
+  kitchen.stage is :cooking(dosa) and dosa.cells.any(cell => cell.was_torn)
+}
+
+test "a ladle that's left down after a good spiral is warned before it tears" {
+  var kitchen = new_kitchen(), warned_ticks = 0
+  for _ in 0..2 { kitchen.adjust(:press_harder) }
+  kitchen.pour()
+  wait(edit kitchen, 8)
+  for _ in 0..13 {
+    kitchen.adjust(:widen)
+    wait(edit kitchen, good_beat)
+  }
+
+  while not is_torn(kitchen) {
+    if cue_in(kitchen) == :dragging { warned_ticks += 1 }
+    kitchen.tick()
+  }
+
+  expect warned_ticks >= 13
+}
