@@ -65,3 +65,37 @@ test "a ladle that's left down after a good spiral is warned before it tears" {
 
   expect warned_ticks >= 13
 }
+
+type Presses = Int where 0 <= it <= 3
+type Beat = Int where 4 <= it <= 16
+type Taps = Int where 0 <= it <= 16
+type Delay = Int where 0 <= it <= 25
+
+test "wherever a spiral stops, the ladle is red for the half second before it tears" (
+  presses: Presses,
+  delay: Delay,
+  beat: Beat,
+  taps: Taps,
+) {
+  var kitchen = new_kitchen()
+  for _ in 0..presses { kitchen.adjust(:press_harder) }
+  kitchen.pour()
+  wait(edit kitchen, delay)
+  for _ in 0..taps {
+    kitchen.adjust(:widen)
+    wait(edit kitchen, beat)
+  }
+
+  // A key can move the ladle onto new batter, so only the time since the last one counts.
+  var red_ticks = 0
+  for ticks_left_alone in 0..250 {
+    :cooking(dosa) = kitchen.stage else panic("it has left the griddle")
+    torn_before = dosa.cells.count(cell => cell.was_torn)
+    red_ticks = if dosa.drag(kitchen.ladle) >= risky_drag { red_ticks + 1 } else { 0 }
+    kitchen.tick()
+    :cooking(after) = kitchen.stage else panic("it has left the griddle")
+    if after.cells.count(cell => cell.was_torn) > torn_before {
+      expect red_ticks >= min(ticks_left_alone + 1, 13)
+    }
+  }
+}

@@ -157,6 +157,11 @@ pub proof fn less_pressure_never_tears_more(lighter: Ladle, harder: Ladle, spot:
 
 // Returns the greatest strain on any batter that's under the ladle.
 pub fn Dosa.drag(self, ladle: Ladle) -> Size {
+  // The drag is at its height before anything tears.
+  claim every spot: Spot {
+    if tears_in_a_tick(ladle, spot, @cells[spot]) { result >= 100 }
+  }
+
   ladle.contacts().map(contact => strain(@cells[contact.spot], contact)).max() else 0
 }
 
