@@ -1,4 +1,5 @@
 import ./cook { good_beat, new_kitchen, wait }
+import ./dosa { Dosa }
 import ./kitchen { Kitchen }
 
 fn cue_in(kitchen: Kitchen) -> Cue? {
@@ -44,9 +45,12 @@ test "a ladle that lingers is warned at least half a second before it tears" {
   expect warned_ticks >= 13
 }
 
-fn is_torn(kitchen: Kitchen) -> Bool {
-  kitchen.stage is :cooking(dosa) and dosa.cells.any(cell => cell.was_torn)
+fn dosa_in(kitchen: Kitchen) -> Dosa {
+  :cooking(dosa) = kitchen.stage else panic("it has left the griddle")
+  dosa
 }
+
+fn torn_spots(kitchen: Kitchen) -> Int { dosa_in(kitchen).cells.count(cell => cell.was_torn) }
 
 test "a ladle that's left down after a good spiral is warned before it tears" {
   var kitchen = new_kitchen(), warned_ticks = 0
@@ -58,7 +62,7 @@ test "a ladle that's left down after a good spiral is warned before it tears" {
     wait(edit kitchen, good_beat)
   }
 
-  while not is_torn(kitchen) {
+  while torn_spots(kitchen) == 0 {
     if cue_in(kitchen) == :dragging { warned_ticks += 1 }
     kitchen.tick()
   }
@@ -87,15 +91,20 @@ test "wherever a spiral stops, the ladle is red for the half second before it te
   }
 
   // A key can move the ladle onto new batter, so only the time since the last one counts.
-  var red_ticks = 0
-  for ticks_left_alone in 0..250 {
-    :cooking(dosa) = kitchen.stage else panic("it has left the griddle")
-    torn_before = dosa.cells.count(cell => cell.was_torn)
-    red_ticks = if dosa.drag(kitchen.ladle) >= risky_drag { red_ticks + 1 } else { 0 }
+  tearing_tick = next_tearing_tick(kitchen) else return
+  for tick in 0..=tearing_tick {
+    if tearing_tick - tick < 13 { expect dosa_in(kitchen).drag(kitchen.ladle) >= risky_drag }
     kitchen.tick()
-    :cooking(after) = kitchen.stage else panic("it has left the griddle")
-    if after.cells.count(cell => cell.was_torn) > torn_before {
-      expect red_ticks >= min(ticks_left_alone + 1, 13)
-    }
   }
+}
+
+// Returns the first tick that tears anything new, if the ladle is left alone for ten seconds.
+fn next_tearing_tick(take kitchen: Kitchen) -> Int? {
+  before = torn_spots(kitchen)
+  for tick in 0..250 {
+    kitchen.tick()
+    if torn_spots(kitchen) > before { return tick }
+  }
+
+  none
 }

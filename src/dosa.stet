@@ -155,14 +155,41 @@ pub proof fn less_pressure_never_tears_more(lighter: Ladle, harder: Ladle, spot:
   }
 }
 
-// Returns the greatest strain on any batter that's under the ladle.
+// The drag looks ahead by half a second, so that the player has time to lift the ladle.
+const warning_steps = 13 * steps_per_tick
+
+// Returns the greatest strain on any batter that the ladle is on, or is about to pass over.
 pub fn Dosa.drag(self, ladle: Ladle) -> Size {
   // The drag is at its height before anything tears.
   claim every spot: Spot {
     if tears_in_a_tick(ladle, spot, @cells[spot]) { result >= 100 }
   }
 
+  // It's only that high if the ladle is on course for batter that it would tear.
+  claim if result >= 100 {
+    any step in 0..=warning_steps { @tears_under(ladle.after(step)) }
+  }
+
+  var ahead = ladle, greatest = 0
+  for done in 0..=warning_steps {
+    invariant ahead == ladle.after(done)
+    invariant (greatest >= 100) == any step in 0..done { @tears_under(ladle.after(step)) }
+
+    greatest = max(greatest, @strain_under(ahead))
+    ahead.step()
+  }
+
+  greatest
+}
+
+fn Dosa.strain_under(self, ladle: Ladle) -> Size {
+  claim (result >= 100) == @tears_under(ladle)
+
   ladle.contacts().map(contact => strain(@cells[contact.spot], contact)).max() else 0
+}
+
+spec fn Dosa.tears_under(self, ladle: Ladle) -> Bool {
+  any spot: Spot { tears(ladle, spot, @cells[spot]) }
 }
 
 // Returns how near a cell is to tearing, as a percentage. It tears at 100.
