@@ -207,6 +207,18 @@ test "a good dosa of the wrong kind is judged against what was ordered" {
   expect player.screen().contains("It's hanging off my plate!")
 }
 
+test "a dosa with one small tear doesn't look whole in symbols, close up or on the table" {
+  var player = Player.new()
+  expect cook.make(edit player.app.kitchen, :paper, beat: 9).torn_spots == 1
+  (keys, (columns, rows)) = each((Text(""), close_up_size), (" " + " \r ".repeat(5), table_size))
+  player.press(keys)
+  (left_edge, top) = player.places_of(copy player.app.kitchen.plates[0].dosa, (columns, rows))[0]
+  shown = tiles.of_frame(player.frame())[top..][..rows]
+    .map(row => { tiles.words(row[left_edge..][..columns]) })
+
+  expect shown.any(row => row.contains("x") or row.contains(","))
+}
+
 test "the title bar adds up the stars and the points, once for each plate" {
   var player = Player.new(), stars = 0, score = 0
   for turn in 0..6 {
