@@ -128,6 +128,38 @@ test "a scar is drawn at its own spot, and nowhere else" (index: u16) {
   }
 }
 
+// The table's pictures are the smallest, and grow with the terminal.
+type PictureColumns = Int where 18 <= it <= 100
+
+test "every mark of a tear shows where it is, at any size and in any medium" (
+  index: u16,
+  columns: PictureColumns,
+  medium: Medium,
+) {
+  marked = grid.spots[index % grid.spots.size]
+  (x, y) = (marked % 43, marked / 43)
+  rows = columns.ceil_div(2)
+  var cells = List.filled(grid.spot_count, golden)
+  whole = tiles.of_picture(plate(cells), (columns, rows), medium)
+  for mark in [
+    Cell { was_torn: true },
+    Cell { scraps: 5 },
+    Cell { ..golden, was_torn: true },
+    Cell { ..golden, scraps: 5 },
+  ] {
+    cells[marked] = mark
+    torn = tiles.of_picture(plate(cells), (columns, rows), medium)
+    expect torn != whole
+    for row in 0..rows {
+      for column in 0..columns {
+        if torn[row][column] == whole[row][column] { continue }
+        expect x * columns / 43 <= column <= (x + 1) * columns / 43
+        expect y * rows / 43 - 1 <= row <= (y + 1) * rows / 43
+      }
+    }
+  }
+}
+
 test "a dosa has the same colors on the griddle as on its plate" {
   var kitchen = new_kitchen()
   cook.prepare(edit kitchen, :masala, beat: 24)
