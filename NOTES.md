@@ -19,6 +19,7 @@
 - Roundness, evenness and browning are also judged on the largest piece. Tears count wherever they are, even once wet batter has filled them.
 - If pieces tie for largest, the one that starts nearest the top is judged, and then the leftmost.
 - The drag, and the red ladle, look half a second along the ladle's path. Lowering it or pressing harder can still tear at once.
+- Where a small picture has one pixel for several cells, it shows the ladle first, then a scar or scraps, and then a hole. So marks look larger there.
 - Wet batter cools the iron more than set batter does, and scraps don't cool it.
 - Thinness has no score of its own. It follows from size and evenness.
 - A dosa starts at 100 points, and its faults can't take it below 0. Stars come at 40, 70 and 90.

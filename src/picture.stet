@@ -30,7 +30,10 @@ pub table Ink    | symbol: Char | color_number: u8 {
   burnt          | '#'          | 234
 }
 
-pub data Pixel { color: Rgb, ink: Ink }
+// Where a small picture has room for just one of several pixels, a later case wins.
+pub type Prominence = ordinary | hole | scar | ladle
+
+pub data Pixel { color: Rgb, ink: Ink, prominence: Prominence = :ordinary }
 
 pub type Picture { pixels: List<Pixel> } where pixels.size == grid.spot_count
 
@@ -63,11 +66,25 @@ fn Picture.tile_color(self, medium: Medium, x: Size, y: Size, across: Size, down
   :numbered(@sample(x, y, across, down).ink.color_number)
 }
 
-// Returns the pixel in the middle of tile (x, y), if the picture is cut into so many tiles.
+// Returns the pixel that stands for tile (x, y), if the picture is cut into so many tiles. That's
+// the one in its middle, unless it covers a more prominent one.
 fn Picture.sample(self, x: Size, y: Size, across: Size, down: Size) -> Pixel {
-  column = (2 * x + 1) * grid.width / (2 * across)
-  row = (2 * y + 1) * grid.width / (2 * down)
-  @pixels[row * grid.width + column]
+  var shown = @pixels[middle_pixel(y, down) * grid.width + middle_pixel(x, across)]
+  for row in first_pixel(y, down)..first_pixel(y + 1, down) {
+    for column in first_pixel(x, across)..first_pixel(x + 1, across) {
+      pixel = @pixels[row * grid.width + column]
+      if Int(pixel.prominence) > Int(shown.prominence) { shown = pixel }
+    }
+  }
+
+  shown
+}
+
+fn middle_pixel(tile: Size, tiles: Size) -> Size { (2 * tile + 1) * grid.width / (2 * tiles) }
+
+// Returns the first pixel whose center is in this tile or a later one.
+fn first_pixel(tile: Size, tiles: Size) -> Size {
+  (2 * tile * grid.width + tiles - 1) / (2 * tiles)
 }
 
 // Blends the four quarters of a tile, so that a scaled picture has smooth edges.

@@ -91,8 +91,11 @@ fn leaf_pixel(spot: Spot) -> Pixel {
 
 fn with_batter(under: Pixel, cell: Cell) -> Pixel {
   if cell.depth() == 0 {
-    if cell.scraps == 0 { return under }
-    return Pixel { color: under.color.mix(scar, 0.45), ink: :scraps }
+    if cell.scraps > 0 {
+      return Pixel { color: under.color.mix(scar, 0.45), ink: :scraps, prominence: :scar }
+    }
+
+    return if cell.was_torn { Pixel { ..under, prominence: :hole } } else { under }
   }
 
   var color = browning_color(F32(cell.browning) / F32(batter.shade))
@@ -101,7 +104,11 @@ fn with_batter(under: Pixel, cell: Cell) -> Pixel {
   // Wet batter hides the browning under it, and a film at the edge lets the background through.
   color = color.mix(wet_batter, shading.saturate(F32(cell.wet) / 36.0).sqrt())
   color = under.color.mix(color, shading.saturate(F32(cell.depth()) / 6.0))
-  Pixel { color, ink: batter_ink(cell) }
+  Pixel {
+    color,
+    ink: batter_ink(cell),
+    prominence: if is_scarred(cell) { :scar } else { :ordinary },
+  }
 }
 
 fn is_scarred(cell: Cell) -> Bool { cell.scraps > 0 or cell.was_torn }
@@ -134,5 +141,6 @@ fn with_ladle(under: Pixel, spot: Spot, ladle: Ladle, drag: Size) -> Pixel {
   Pixel {
     color: drag_color(drag),
     ink: if drag >= coach.risky_drag { :dragging_ladle } else { :ladle },
+    prominence: :ladle,
   }
 }

@@ -226,3 +226,15 @@ test "the ladle is drawn where it presses, is red once it drags, and is gone whe
   pressed = kitchen.ladle.contacts().map(contact => contact.spot)
   expect rim.size > 15 and rim.all(spot => pressed.has(spot) and shown[spot] == color)
 }
+
+test "in symbols, scars never hide the ladle" {
+  var kitchen = new_kitchen()
+  cook.spiral(edit kitchen, :giant, beat: 24)
+  rim = spots_with('!', griddle(kitchen)) + spots_with('@', griddle(kitchen))
+  shown = tiles.of_picture(griddle(kitchen), (43, 22), :symbols)
+  expect rim.size > 15
+  for spot in rim {
+    row = (2 * (spot / 43) + 1) * 22 / (2 * 43)
+    expect shown[row][spot % 43] is :symbol('!' | '@')
+  }
+}
