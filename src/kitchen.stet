@@ -46,6 +46,10 @@ pub type Kitchen {
   claim every method except [serve] {
     @plates == old @plates and if old @stage is :cooking(_) { @stage is :cooking(_) }
   }
+  // Only time changes a dosa that's on the griddle, so no key can repair or replace it.
+  claim every method except [tick, serve] {
+    if old @stage is :cooking(_) { @stage == old @stage }
+  }
   // Only time changes the iron, so the next order inherits the cool patch.
   claim every method except [tick] { @griddle == old @griddle }
 
