@@ -1,11 +1,7 @@
 # Notes
 
 ## Open questions
-- SPEC.md doesn't say whether a larger order gets more batter. Here every dosa is one ladleful, so a larger one has to be thinner.
-- It doesn't say how a game ends. Here a breakfast is six orders, customers wait as long as it takes, and nothing is saved.
-- It doesn't say whether less pressure has to be safer for every cell of a whole spiral. Here it is within one tick. But a lighter ladle leaves thicker batter, which sets deeper, so a slow spiral can later tear a few cells that a harder one would have spared.
-- It doesn't say how many stars fill an order. Here it takes two, so a puddle could earn one. The best one found in play scores 39, a point short.
-- It doesn't say whether a torn dosa can get three stars. Here one with up to 20 cm² of tears can, and is praised.
+- SPEC.md doesn't say whether a torn dosa can get three stars. Here one with up to 20 cm² of tears can, and is praised.
 - It doesn't say what a slow terminal should do. Here the game slows down with it, so three taps a second is then too fast. True color at 80 by 24 needs about 570 KB a second, and a smaller palette needs much less.
 - It doesn't say whether a lifted ladle has to be visible. Here it's a shadow in true color, and isn't drawn in 256 colors or symbols.
 
@@ -19,6 +15,10 @@
 7. One good spiral can fill any order, and a puddle can't.
 
 ## Other rules
+- Every dosa is one ladleful, so a larger one has to be thinner.
+- A breakfast is six orders. Customers wait as long as it takes, and nothing is saved.
+- Less pressure has to be safer only within one tick. A lighter ladle leaves thicker batter, which sets deeper, so a slow spiral can later tear a few cells that a harder one would have spared.
+- Two stars fill an order, so a puddle may earn one. One good spiral can earn three for every dish.
 - Cells hold together along a side, and not at a corner. Scraps belong to no piece.
 - Roundness, evenness and browning are also judged on the largest piece. Tears count wherever they are, even once wet batter has filled them.
 - If pieces tie for largest, the one that starts nearest the top is judged, and then the leftmost.
