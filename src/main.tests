@@ -1,7 +1,9 @@
 // These tests run the real main on a fake terminal. Time is simulated, so waiting takes no time.
 import sockets { FakeSignals }
 import system { FakeEnv, FakeLog, FakeStdin, FakeStdout }
+import tasks
 import unix { FakeTerminal }
+import extra/tui
 
 with Env = FakeEnv.new(),
   Log = FakeLog.new(),
@@ -52,4 +54,58 @@ test "a plate is drawn in the best colors that the terminal has" {
   Stdin.after(1s, " \r")
   Stdin.after(2s, "q")
   expect main() == 0 and Stdout.out.contains(sign)
+}
+
+// A connection to the terminal that takes only so many bytes a second.
+type SlowLine { bytes_per_second: Int }
+
+SlowLine is Stdout {
+  forward write, flush
+
+  fn write_unbuffered(self, data: [u8], more_ms: Int) -> Stdout.write_unbuffered {
+    if tasks.sleep(1s * data.size / @bytes_per_second) is not :woke { return :canceled }
+    Stdout.write_unbuffered(data, more_ms)
+  }
+}
+
+// Plays in true color, serves at this time, and returns what the terminal shows in the end.
+fn play_and_serve(time: Duration, bytes_per_second: Int) -> tui.Frame {
+  Env.vars["TERM"] = "xterm-256color"
+  Env.vars["COLORTERM"] = "truecolor"
+  Stdin.after(time, "\r")
+
+  // This leaves time for the terminal to take two more frames.
+  Stdin.after(time + 1s * 70_000 / bytes_per_second, "q")
+  with Stdout = SlowLine { bytes_per_second } { expect main() == 0 }
+
+  var pane = tui.Pane.new(80, 24, 0)
+  (before_leaving, _) = Stdout.out.cut_bytes("\x1b[?1049l")
+  _ = pane.push(before_leaving)
+  pane.frame(0)
+}
+
+// Returns the number on this line of the score card.
+fn reading(screen: Str, title: Str) -> Int {
+  (_, some(rest)) = screen.cut_text(title.pad_end(9)) else panic("there's no {title} in {screen}")
+  rest[..rest.skip(0, digits)].to_int() else panic("{title} has no number in {screen}")
+}
+
+const digits = ascii_set("0123456789")
+
+// Pours at once, taps three times a second as the screen says, and lifts at 5 s.
+fn type_a_spiral() {
+  Stdin.after(0s, "s ")
+  for tap in 0..11 { Stdin.after(400ms + 1s * tap / 3, "\x1b[C") }
+  Stdin.after(5s, " ")
+}
+
+test "a spiral that's played by the clock comes out right on a slow terminal" {
+  run_as_written()
+  set_time_limit(120s)
+  (speed, sizes, shades) = each((250_000, (26, 28), (47, 55)), (100_000, (25, 29), (45, 57)))
+  type_a_spiral()
+  card = play_and_serve(15s, speed).text()
+  expect sizes.0 <= reading(card, "Size") <= sizes.1
+  expect shades.0 <= reading(card, "Browning") <= shades.1
+  expect reading(card, "Raw") <= 2
 }
