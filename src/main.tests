@@ -1,9 +1,16 @@
 // These tests run the real main on a fake terminal. Time is simulated, so waiting takes no time.
+import sim
 import sockets { FakeSignals }
 import system { FakeEnv, FakeLog, FakeStdin, FakeStdout }
 import tasks
 import unix { FakeTerminal }
 import extra/tui
+import ./cook
+import ./heat
+import ./kitchen { Kitchen }
+import ./ladle { Adjustment }
+import ./scenes
+import ./tiles
 
 with Env = FakeEnv.new(),
   Log = FakeLog.new(),
@@ -108,4 +115,83 @@ test "a spiral that's played by the clock comes out right on a slow terminal" {
   expect sizes.0 <= reading(card, "Size") <= sizes.1
   expect shades.0 <= reading(card, "Browning") <= shades.1
   expect reading(card, "Raw") <= 2
+}
+
+table key_for(adjustment: Adjustment) -> Str {
+  :widen         => "d"
+  :narrow        => "a"
+  :press_harder  => "s"
+  :ease_off      => "w"
+  :lift_or_lower => " "
+}
+
+type Ticks = Int where 1 <= it <= 12
+type Move = adjust(Adjustment) | tap_twice | pause(Ticks) | shrink(Ticks)
+
+// Each move is followed by a wait.
+type Moves = List<(Move, Ticks)> where it.size <= 8
+
+fn resize_after(time: Duration, columns: Int, rows: Int) {
+  Terminal.after(time, columns, rows)
+  Signals.after(time, :winch)
+}
+
+// Pours, makes each move halfway through a tick, and returns the time at the end.
+fn type_moves(moves: Moves) -> Duration {
+  var time = heat.tick / 2
+  Stdin.after(time, "ss ")
+  for (move, ticks) in moves {
+    match move {
+      :adjust(adjustment) => Stdin.after(time, key_for(adjustment))
+      :tap_twice => Stdin.after(time, "dd")
+      :pause(length) => {
+        Stdin.after(time, "p")
+        time += heat.tick * length
+        Stdin.after(time, "p")
+      }
+      :shrink(length) => {
+        resize_after(time + 1ms, 60, 20)
+        time += heat.tick * length
+        resize_after(time + 1ms, 80, 24)
+      }
+    }
+
+    time += heat.tick * ticks
+  }
+
+  time
+}
+
+// Makes the same dosa with no terminal and no clock.
+fn count_out_moves(moves: Moves) -> Kitchen {
+  var kitchen = cook.new_kitchen()
+  for _ in 0..2 { kitchen.adjust(:press_harder) }
+  kitchen.pour()
+  for (move, ticks) in moves {
+    match move {
+      :adjust(adjustment) => kitchen.adjust(adjustment)
+      :tap_twice => for _ in 0..2 { kitchen.adjust(:widen) }
+      :pause(_) | :shrink(_) => {}
+    }
+
+    cook.wait(edit kitchen, ticks)
+  }
+
+  kitchen.serve()
+  kitchen
+}
+
+// From 1 KB a second, which is a frame in half a minute, to 2 MB.
+type Doublings = Int where 0 <= it <= 11
+
+test "on any terminal, the dosa is exactly the one that its keys and the clock make" (
+  doublings: Doublings,
+  moves: Moves,
+) {
+  run_as_written()
+  set_time_limit(120s)
+  sim.set_max_delay(0s)
+  screen = tiles.of_frame(play_and_serve(type_moves(moves), 1000 << doublings))
+  wanted = scenes.plate(count_out_moves(moves).plates[0].dosa.cells)
+  expect tiles.places(screen, tiles.of_picture(wanted, (43, 22), :true_color)).size == 1
 }
