@@ -2,7 +2,6 @@
 
 ## Open questions
 - SPEC.md doesn't say whether a torn dosa can get three stars. Here one with up to 20 cm² of tears can, and is praised.
-- It doesn't say what a slow terminal should do. Here the game slows down with it, so three taps a second is then too fast. True color at 80 by 24 needs about 570 KB a second, and a smaller palette needs much less.
 - It doesn't say whether a lifted ladle has to be visible. Here it's a shadow in true color, and isn't drawn in 256 colors or symbols.
 
 ## Rules that must always hold
@@ -13,6 +12,7 @@
 5. Each dosa leaves a cool patch, and the next one sets and browns more slowly there.
 6. Every dosa that I serve is shown as I made it, and judged once, against its own order.
 7. One good spiral can fill any order, and a puddle can't.
+8. A second at the griddle is a second on my clock, even if my terminal can't show every frame, and no time passes while the game stands still.
 
 ## Other rules
 - Every dosa is one ladleful, so a larger one has to be thinner.
@@ -30,5 +30,7 @@
 - The sizes come in the order medium, small, large, medium, large, giant. The dishes and customers are drawn at random, with no repeats.
 - Each order starts with the ladle in the middle, at light pressure. Only the pressure can be changed before the pour.
 - A dosa can be served at any time after the pour, and never leaves the griddle by itself.
-- Time stands still while a plate is on show, during a pause, and while the terminal is too small.
+- Time stands still while a plate is on show, during a pause, and while the terminal is too small. It's never made up afterward.
+- On a slow terminal no key is lost, and keys act when they arrive, in the order pressed.
+- If the program itself is held up for more than a second, at most one second passes in the game.
 - A new breakfast starts on a fully heated griddle.

@@ -2,6 +2,7 @@
 import random
 import ./kitchen { Kitchen }
 import ./orders { order_count }
+import ./stopwatch { Stopwatch }
 
 // After breakfast, `summary` shows every plate and `close_up` shows the selected one.
 pub type Screen = kitchen | paused | summary | close_up
@@ -10,6 +11,7 @@ pub type App {
   pub kitchen: Kitchen,
   pub screen: Screen = :kitchen,
   pub readonly selected_plate: Size = 0,
+  stopwatch: Stopwatch = Stopwatch.new(),
   rng: random.Rng,
 }
 
@@ -17,6 +19,13 @@ pub fn App.new(seed: Int) -> App {
   var rng = random.new(seed)
   kitchen = Kitchen.new(edit rng)
   App { kitchen, rng }
+}
+
+// Brings the kitchen up to `now`. Time then passes until the next call only if the griddle is in
+// play, so call this again after anything that could change that.
+pub fn App.keep_time(edit self, now: Duration, fits_terminal: Bool) {
+  for _ in 0..@stopwatch.read(now) { @kitchen.tick() }
+  @stopwatch.is_running = fits_terminal and @screen is :kitchen and @kitchen.stage is not :served
 }
 
 // Moves on from the plate that has just been served.

@@ -9,6 +9,7 @@ import terminal
 import extra/term_ui as ui
 import ./app { App }
 import ./picture { Medium }
+import ./relay
 import ./view
 
 // Spread six dosas for breakfast, each in one spiral. The keys are shown on the screen.
@@ -28,7 +29,7 @@ table medium_for(palette: ColorSupport) -> Medium {
 fn run_on_screen(edit app: App) -> ui.Ending {
   medium = medium_for(terminal.palette(:output))
   (ending, received) = terminal.full_screen(time_to_stop, screen => with ScreenIo = screen.io() {
-    ui.run(edit app, (edit draft, edit provider) => with ui.View = edit provider {
+    relay.run(edit app, (edit draft, edit provider) => with ui.View = edit provider {
       view.show(edit draft, medium)
     })
   })

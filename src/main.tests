@@ -63,6 +63,16 @@ test "a plate is drawn in the best colors that the terminal has" {
   expect main() == 0 and Stdout.out.contains(sign)
 }
 
+test "Ctrl-L, Ctrl-Z and a resize each draw the whole screen again, even in a pause" {
+  run_as_written()
+  Stdin.after(1s, "p")
+  if each(true, false) { Stdin.after(2s, each("\x0c", "\x1a")) } else { resize_after(2s, 120, 40) }
+  Stdin.after(3s, "q")
+  expect main() == 0
+  (_, some(since_pause)) = Stdout.out.cut_bytes("Paused") else panic("it didn't pause")
+  expect since_pause.contains("One Good Spiral") and since_pause.contains("Paused")
+}
+
 // A connection to the terminal that takes only so many bytes a second.
 type SlowLine { bytes_per_second: Int }
 

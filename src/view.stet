@@ -21,10 +21,13 @@ const gutter = 2
 const min_picture_columns = 43
 const max_picture_columns = 2 * min_picture_columns
 
-// This runs again after every key or timer, so it changes the state only inside a handler.
+// This runs again after every key or timer, so it changes the state only inside a handler. Keeping
+// time is the exception, since it has to come before each key and does no harm if it's repeated.
 pub fn show(edit app: App, medium: Medium) {
   ui.with_size((columns, rows) => {
-    if columns >= min_columns and rows >= min_rows {
+    fits_terminal = columns >= min_columns and rows >= min_rows
+    app.keep_time(ui.elapsed(), fits_terminal)
+    if fits_terminal {
       page(edit app, medium)
     } else {
       ui.text(
@@ -150,10 +153,9 @@ const ladle_keys: List<(Key, Char, Adjustment)> = [
   (:up, 'w', :ease_off),
 ]
 
-// Time passes only while this is on the screen.
 fn live_griddle(edit app: App, medium: Medium) {
   griddle(app.kitchen, medium)
-  if ui.every("tick", heat.tick) { app.kitchen.tick() }
+  _ = ui.every("tick", heat.tick)  // This runs the view again, which keeps time.
   if ui.is_pressed(:char('p')) { app.screen = :paused }
   for (arrow, letter, adjustment) in ladle_keys {
     if ui.is_pressed(arrow) or ui.is_pressed(:char(letter)) { app.kitchen.adjust(adjustment) }

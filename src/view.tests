@@ -332,6 +332,72 @@ test "nothing cooks while the terminal is too small to show it" {
   expect player.app.kitchen.griddle.iron != before
 }
 
+// Lets this much time go by with no frame drawn.
+fn Player.skip(edit self, time: Duration) {
+  @session.advance(time)
+  _ = @screen()
+}
+
+// Pours at 0 s, taps three times a second from 0.4 s, and lifts at 5 s.
+fn Player.spiral_by_the_clock(edit self) {
+  @press("s ", ticks: 10)
+  for _ in 0..11 {
+    @press(right)
+    @skip(1s / 3)
+  }
+
+  @skip(5s - 400ms - 11s / 3 + 1ms)
+  @press(" ")
+}
+
+fn Player.serve_after(edit self, seconds: Int) -> Measures {
+  for _ in 0..seconds { @skip(1s) }
+  @press("\r")
+  @app.kitchen.plates[0].measures
+}
+
+test "ten seconds paused, or with the terminal too small, are never made up" {
+  var player = Player.new()
+  player.spiral_by_the_clock()
+  if each(true, false) {
+    player.press("p")
+    player.skip(10s)
+    player.press("p")
+  } else {
+    for (size, time) in [((60, 20), 10s), ((80, 24), 0s)] {
+      player.session.resize(size)
+      player.press("")
+      player.skip(time)
+    }
+  }
+
+  made = player.serve_after(10)
+  expect 26 <= made.diameter <= 28 and 47 <= made.shade <= 55
+}
+
+test "the time that a plate is on show is never made up" {
+  var player = Player.new()
+  player.press(" ", ticks: 5)
+  player.press("\r")
+  before = player.app.kitchen.griddle
+  player.skip(each(500ms, 10s))
+  player.press(" ")
+  expect player.app.kitchen.griddle == before
+  player.press("", ticks: 1)
+  expect player.app.kitchen.griddle != before
+}
+
+test "if the program is stopped for half a minute, only a second passes" {
+  var player = Player.new()
+  player.spiral_by_the_clock()
+  player.skip(1s)
+  var expected = copy player.app.kitchen
+  cook.wait(edit expected, 25)
+  player.skip(30s)
+  expect player.app.kitchen.griddle == expected.griddle
+  expect 47 <= player.serve_after(9).shade <= 59
+}
+
 type PlateCount = Int where 0 <= it <= 6
 
 test "whatever is typed, no text is cut off at 80 by 24" (served: PlateCount, choices: [u8; 8]) {
