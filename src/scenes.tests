@@ -238,3 +238,31 @@ test "in symbols, scars never hide the ladle" {
     expect shown[row][spot % 43] is :symbol('!' | '@')
   }
 }
+
+// Returns the griddle's picture as it would be with no ladle.
+fn without_ladle(kitchen: Kitchen) -> Picture {
+  :cooking(dosa) = kitchen.stage else panic("it has left the griddle")
+  Picture.of(spot => {
+    if not grid.is_on_griddle(spot) { return blank }
+    is_guide = is_on_guide(spot, kitchen.order().dish.width)
+    with_batter(iron_pixel(kitchen.griddle.iron[spot], is_guide), dosa.cells[spot])
+  })
+}
+
+test "a lifted ladle shows, unlike a lowered one, over batter and over bare iron" {
+  var kitchen = new_kitchen()
+  kitchen.pour()
+  (lowered_taps, lifted_taps) = each((8, 0), (0, 14))
+  for tap in 0..lowered_taps + lifted_taps {
+    if tap == lowered_taps { kitchen.adjust(:lift_or_lower) }
+    kitchen.adjust(:widen)
+    cook.wait(edit kitchen, cook.good_beat)
+  }
+
+  if not kitchen.ladle.is_lifted { kitchen.adjust(:lift_or_lower) }
+  medium = each(Medium.all)
+  lifted = tiles.of_picture(griddle(kitchen), (43, 22), medium)
+  expect lifted != tiles.of_picture(without_ladle(kitchen), (43, 22), medium)
+  kitchen.adjust(:lift_or_lower)
+  expect lifted != tiles.of_picture(griddle(kitchen), (43, 22), medium)
+}
