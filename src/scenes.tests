@@ -2,7 +2,7 @@ import extra/tui { Color, Frame }
 import ./cook { make, new_kitchen }
 import ./picture { Medium }
 import ./shapes { drawn, golden }
-import ./tiles
+import ./tiles { Tile }
 
 // Returns the picture with one symbol for each spot.
 fn symbols(scene: Picture) -> Text {
@@ -265,4 +265,121 @@ test "a lifted ladle shows, unlike a lowered one, over batter and over bare iron
   expect lifted != tiles.of_picture(without_ladle(kitchen), (43, 22), medium)
   kitchen.adjust(:lift_or_lower)
   expect lifted != tiles.of_picture(griddle(kitchen), (43, 22), medium)
+}
+
+type Taps = Int where 0 <= it <= 18
+type Steps = Int where 0 <= it < 144
+type Shades = Int where 0 <= it <= 100
+type GriddleColumns = Int where 43 <= it <= 86
+
+fn lowered_ladle(taps: Taps, steps: Steps) -> Ladle {
+  var ladle = Ladle.new()
+  for _ in 0..taps {
+    ladle.adjust(:widen)
+    for _ in 0..16 { ladle.step() }
+  }
+
+  for _ in 0..steps { ladle.step() }
+  ladle
+}
+
+fn lifted(take ladle: Ladle) -> Ladle {
+  ladle.adjust(:lift_or_lower)
+  ladle
+}
+
+fn marks_on(sound: Cell) -> List<Cell> {
+  [
+    Cell { was_torn: true },
+    Cell { scraps: 5 },
+    Cell { ..sound, was_torn: true },
+    Cell { ..sound, scraps: 5 },
+  ]
+}
+
+// Returns the tiles, row after row, of these cells on evenly heated iron.
+fn drawn_under(
+  ladle: Ladle?,
+  cells: [Cell],
+  iron: Heat,
+  columns: Int,
+  medium: Medium,
+  drag: Size = 0,
+) -> List<Tile> {
+  scene = Picture.of(spot => {
+    under = with_batter(iron_pixel(iron, false), cells[spot])
+    if ladle is some(held) { with_ladle(under, spot, held, drag) } else { under }
+  })
+
+  tiles.of_picture(scene, (columns, columns.ceil_div(2)), medium).join([])
+}
+
+// A slight change of true color doesn't count.
+fn looks_different(a: Tile, b: Tile) -> Bool {
+  if a is :colors(:rgb(..), _) and (a, b) is (:colors(upper, lower), :colors(above, below)) {
+    return max(contrast(upper, above), contrast(lower, below)) >= 30
+  }
+
+  a != b
+}
+
+fn differences(a: [Tile], b: [Tile]) -> List<Int> {
+  List.filled_by(a.size, at => at).filter(at => looks_different(a[at], b[at]))
+}
+
+test "over anything, a ladle shows where it is, and whether it's lifted, lowered or dragging" (
+  taps: Taps,
+  steps: Steps,
+  shades: Shades,
+  iron: Heat,
+  columns: GriddleColumns,
+  medium: Medium,
+) {
+  ladle = lowered_ladle(taps, steps)
+  (bowl_x, bowl_y) = ladle.position()
+  sound = browned(shades)
+  sheets = ([Cell {}, Cell { wet: 40 }, sound] + marks_on(sound)).map(
+    cell => List.filled(grid.spot_count, cell)
+  )
+  for cells in sheets + [shapes.tattered(steps, shades)] {
+    bare = drawn_under(none, cells, iron, columns, medium)
+    looks = [(lifted(ladle), 0), (ladle, 0), (ladle, 100)].map(
+      ((held, drag)) => drawn_under(held, cells, iron, columns, medium, drag)
+    )
+    for which, look in looks {
+      expect differences(look, looks[(which + 1) % 3]).size >= 4
+      shown = differences(look, bare)
+      expect shown.size >= 4
+      for at in shown {
+        x = (F64(at % columns) + 0.5) * 43.0 / F64(columns) - 21.5
+        y = (F64(at / columns) + 0.5) * 43.0 / F64(columns.ceil_div(2)) - 21.5
+        expect (x - bowl_x).hypot(y - bowl_y) < 5.0
+      }
+    }
+  }
+}
+
+test "a lifted ladle hides no mark of a tear" (
+  taps: Taps,
+  steps: Steps,
+  index: u16,
+  shades: Shades,
+  iron: Heat,
+  columns: GriddleColumns,
+  medium: Medium,
+) {
+  ladle = lowered_ladle(taps, steps)
+  contacts = ladle.contacts()
+  var cells = List.filled(grid.spot_count, browned(shades))
+  whole = drawn_under(lifted(ladle), cells, iron, columns, medium)
+  for mark in marks_on(browned(shades)) {
+    cells[contacts[index % contacts.size].spot] = mark
+    torn = drawn_under(lifted(ladle), cells, iron, columns, medium)
+    expect torn != whole
+    for at, tile in drawn_under(none, cells, iron, columns, medium) {
+      if tile is :symbol(symbol) and symbol is 'x' | ',' | ' ' | '.' {
+        expect torn[at] == tile or torn[at] == :reversed(symbol)
+      }
+    }
+  }
 }

@@ -2,8 +2,8 @@
 import extra/tui { Color, Frame, Style }
 import ./picture { Medium, Picture }
 
-// A half block shows two colors. Any other character is just a symbol.
-pub type Tile = colors(upper: Color, lower: Color) | symbol(Char)
+// A half block shows two colors. Any other character is a symbol, which may be in reverse video.
+pub type Tile = colors(upper: Color, lower: Color) | symbol(Char) | reversed(Char)
 
 // Returns each row's tiles.
 pub fn of_frame(frame: Frame) -> List<List<Tile>> {
@@ -17,7 +17,8 @@ pub fn of_frame(frame: Frame) -> List<List<Tile>> {
 }
 
 fn tile(symbol: Char, style: Style) -> Tile {
-  if symbol == '▀' { :colors(style.color, style.background) } else { :symbol(symbol) }
+  if symbol == '▀' { return :colors(style.color, style.background) }
+  if style.reverse { :reversed(symbol) } else { :symbol(symbol) }
 }
 
 pub fn of_picture(scene: Picture, size: (Int, Int), medium: Medium) -> List<List<Tile>> {
@@ -44,7 +45,7 @@ pub fn places(screen: [List<Tile>], wanted: [List<Tile>]) -> List<(Int, Int)> {
 pub fn words(row: [Tile]) -> Text {
   var text = ""
   for shown in row {
-    if shown is :symbol(symbol) { text.push_char(symbol) }
+    if shown is :symbol(symbol) | :reversed(symbol) { text.push_char(symbol) }
   }
 
   text.trim()
