@@ -2,7 +2,6 @@
 
 ## Open questions
 - SPEC.md doesn't say whether a torn dosa can get three stars. Here one with up to 20 cm² of tears can, and is praised.
-- It doesn't say whether a lifted ladle has to be visible. Here it's a shadow in true color, and isn't drawn in 256 colors or symbols.
 
 ## Rules that must always hold
 1. Spreading never makes or loses batter. It moves in whole units, and stays on the griddle.
@@ -13,6 +12,7 @@
 6. Every dosa that I serve is shown as I made it, and judged once, against its own order.
 7. One good spiral can fill any order, and a puddle can't.
 8. A second at the griddle is a second on my clock, even if my terminal can't show every frame, and no time passes while the game stands still.
+9. While a dosa is on the griddle, I can see where the ladle is and whether it's lifted.
 
 ## Other rules
 - Every dosa is one ladleful, so a larger one has to be thinner.
@@ -23,7 +23,7 @@
 - Roundness, evenness and browning are also judged on the largest piece. Tears count wherever they are, even once wet batter has filled them.
 - If pieces tie for largest, the one that starts nearest the top is judged, and then the leftmost.
 - The drag, and the red ladle, look half a second along the ladle's path. Lowering it or pressing harder can still tear at once.
-- Where a small picture has one pixel for several cells, it shows the ladle first, then a scar or scraps, and then a hole. So marks look larger there.
+- Where a small picture has one pixel for several cells, it shows a lowered ladle first, then a scar or scraps, then a hole, and then a lifted ladle. So marks look larger there.
 - Wet batter cools the iron more than set batter does, and scraps don't cool it.
 - Thinness has no score of its own. It follows from size and evenness.
 - A dosa starts at 100 points, and its faults can't take it below 0. Stars come at 40, 70 and 90.

@@ -17,6 +17,7 @@ pub table Ink    | symbol: Char | color_number: u8 {
   leaf           | ' '          | 22
   ladle          | '@'          | 67
   dragging_ladle | '!'          | 196
+  lifted_ladle   | '^'          | 171
   scraps         | ','          | 101
   scar           | 'x'          | 137
   heaped         | 'O'          | 231
@@ -30,10 +31,23 @@ pub table Ink    | symbol: Char | color_number: u8 {
   burnt          | '#'          | 234
 }
 
-// Where a small picture has room for just one of several pixels, a later case wins.
-pub type Prominence = ordinary | hole | scar | ladle
+// The color of a tear's mark where it shows through a lifted ladle. Any other ink is a hole's iron.
+table tinted_number(mark: Ink) -> u8 {
+  :scar   => 174
+  :scraps => 96
+  else    => 54
+}
 
-pub data Pixel { color: Rgb, ink: Ink, prominence: Prominence = :ordinary }
+// Where a small picture has room for just one of several pixels, a later case wins.
+pub type Prominence = ordinary | lifted_ladle | hole | scar | ladle
+
+pub data Pixel {
+  color: Rgb,
+  ink: Ink,
+  prominence: Prominence = :ordinary,
+  // It's a tear's mark that shows through a lifted ladle.
+  is_tinted: Bool = false,
+}
 
 pub type Picture { pixels: List<Pixel> } where pixels.size == grid.spot_count
 
@@ -51,7 +65,8 @@ pub fn Picture.draw(self, edit frame: Frame, medium: Medium) {
   for row in 0..rows {
     for column in 0..columns {
       if medium is :symbols {
-        frame.put(column, row, "{@sample(column, row, columns, rows).ink.symbol}", Style {})
+        pixel = @sample(column, row, columns, rows)
+        frame.put(column, row, "{pixel.ink.symbol}", Style { reverse: pixel.is_tinted })
       } else {
         upper = @tile_color(medium, column, 2 * row, columns, lines)
         lower = @tile_color(medium, column, min(2 * row + 1, lines - 1), columns, lines)
@@ -63,7 +78,8 @@ pub fn Picture.draw(self, edit frame: Frame, medium: Medium) {
 
 fn Picture.tile_color(self, medium: Medium, x: Size, y: Size, across: Size, down: Size) -> Color {
   if medium is :true_color { return terminal_color(@average(x, y, across, down)) }
-  :numbered(@sample(x, y, across, down).ink.color_number)
+  pixel = @sample(x, y, across, down)
+  :numbered(if pixel.is_tinted { tinted_number(pixel.ink) } else { pixel.ink.color_number })
 }
 
 // Returns the pixel that stands for tile (x, y), if the picture is cut into so many tiles. That's

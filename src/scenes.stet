@@ -13,6 +13,7 @@ pub const backdrop = srgb(0x121212)
 const blank = Pixel { color: backdrop, ink: :backdrop }
 const scar = srgb(0x8a6a48)
 const wet_batter = srgb(0xfffef8)
+const lifted_ladle = srgb(0xd75fff)
 
 // A ramp gives the colors at some rising levels, and blends those in between.
 type Ramp = List<(F32, Rgb)>
@@ -130,17 +131,25 @@ fn batter_ink(cell: Cell) -> Ink {
   }
 }
 
-// Only the bowl's rim is drawn, so that the player can see the batter under it. A lifted ladle is
-// just a shadow.
+// Only the bowl's rim is drawn, so that the player can see the batter under it.
 fn with_ladle(under: Pixel, spot: Spot, ladle: Ladle, drag: Size) -> Pixel {
   (x, y) = grid.offset(spot)
   (bowl_x, bowl_y) = ladle.position()
   distance = (F64(x) - bowl_x).hypot(F64(y) - bowl_y)
   if not (bowl_radius - 1.2 < distance <= bowl_radius) { return under }
-  if ladle.is_lifted { return Pixel { ..under, color: under.color * 0.75 } }
+  if ladle.is_lifted { return with_lifted_ladle(under) }
   Pixel {
     color: drag_color(drag),
     ink: if drag >= coach.risky_drag { :dragging_ladle } else { :ladle },
     prominence: :ladle,
   }
+}
+
+// A tear's mark shows through, but is tinted, so that the ladle isn't lost over a shredded dosa.
+fn with_lifted_ladle(under: Pixel) -> Pixel {
+  if under.prominence is :hole | :scar {
+    return Pixel { ..under, color: under.color.mix(lifted_ladle, 0.3), is_tinted: true }
+  }
+
+  Pixel { color: lifted_ladle, ink: :lifted_ladle, prominence: :lifted_ladle }
 }

@@ -166,7 +166,7 @@ test "a dosa has the same colors on the griddle as on its plate" {
   :cooking(dosa) = kitchen.stage else panic("it has left the griddle")
   (bowl_x, bowl_y) = kitchen.ladle.position()
 
-  // The background shows through a film, and the ladle casts a shadow.
+  // The background shows through a film, and the ladle covers what's under its rim.
   clear = grid.spots.filter(spot => {
     (x, y) = grid.offset(spot)
     dosa.cells[spot].depth() >= 6 and (F64(x) - bowl_x).hypot(F64(y) - bowl_y) > 4.0
@@ -212,7 +212,7 @@ test "the ring on the griddle is just outside the size of the current order" {
   }
 }
 
-test "the ladle is drawn where it presses, is red once it drags, and is gone when it's lifted" {
+test "the ladle is drawn where it presses, is red once it drags, and is ^ when it's lifted" {
   var kitchen = new_kitchen()
   cook.spiral(edit kitchen, :medium)
   (ticks, symbol, color) =
@@ -220,11 +220,13 @@ test "the ladle is drawn where it presses, is red once it drags, and is gone whe
   kitchen.adjust(:lift_or_lower)
   cook.wait(edit kitchen, ticks)
   expect spots_with(symbol, griddle(kitchen)).is_empty()
+  lifted_rim = spots_with('^', griddle(kitchen))
 
   kitchen.adjust(:lift_or_lower)
   (rim, shown) = (spots_with(symbol, griddle(kitchen)), colors(griddle(kitchen), :true_color))
   pressed = kitchen.ladle.contacts().map(contact => contact.spot)
   expect rim.size > 15 and rim.all(spot => pressed.has(spot) and shown[spot] == color)
+  expect lifted_rim == rim
 }
 
 test "in symbols, scars never hide the ladle" {

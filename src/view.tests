@@ -320,6 +320,12 @@ test "nothing cooks or moves while the game is paused" {
   expect player.app.kitchen.griddle.iron != before
 }
 
+test "a lifted ladle shows during a pause" {
+  var player = Player.new()
+  player.press(" {right.repeat(8)} p")
+  expect player.screen().contains("Paused") and player.screen().count("^") > 10
+}
+
 test "nothing cooks while the terminal is too small to show it" {
   var player = Player.new()
   player.press(" ")
