@@ -426,3 +426,30 @@ test "every screen can be drawn in color at any size" {
     expect player.screen().contains("▀") == (size.0 >= 80)
   }
 }
+
+// Serves a spiral 120 ticks after the lift, as a golden order, and returns its review.
+fn review_of_spiral(dish: Dish, beat: Int) -> Text {
+  var kitchen = cook.new_kitchen(), session = ui.Session.new((sidebar_columns, 20))
+  cook.spiral(edit kitchen, dish.width, beat)
+  kitchen.adjust(:lift_or_lower)
+  cook.wait(edit kitchen, 120)
+  kitchen.serve()
+  plate = Plate { ..kitchen.plates[0], order: orders.Order { customer: "Meena", dish } }
+  session.render((edit provider) => with ui.View = edit provider { sidebar.review(plate) }).text()
+}
+
+fn has_line(review: Str, reading: Str, cost: Str) -> Bool {
+  review.lines().any(line => line.starts_with(reading) and line.ends_with(cost))
+}
+
+test "a dosa with 13 cm² of tears gets two stars and a complaint" {
+  review = review_of_spiral(:family, beat: 10)
+  expect review.contains("Size     37 cm") and has_line(review, "Tears    13 cm²", " -11")
+  expect review.contains("★★☆  89 points") and review.contains("The chutney's falling through!")
+}
+
+test "a dosa with a nick still gets three stars and praise" {
+  review = review_of_spiral(:family, beat: 9)
+  expect has_line(review, "Tears    1 cm²", " -1") and review.contains("★★★  99 points")
+  expect review.contains("Now that's one good spiral.")
+}
