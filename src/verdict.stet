@@ -59,6 +59,7 @@ pub proof fn a_bad_dosa_never_gets_three_stars(dish: Dish, dosa: Measures) {
       and (dosa.shade - dish.crispness.shade).abs() < 10
       and dosa.roundness > 90
       and dosa.raw < 10
+      and dosa.torn_spots < 5
   }
 }
 
