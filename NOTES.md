@@ -1,7 +1,7 @@
 # Notes
 
 ## Open questions
-- SPEC.md doesn't say whether a torn dosa can get three stars. Here one with up to 20 cm² of tears can, and is praised.
+None.
 
 ## Rules that must always hold
 1. Spreading never makes or loses batter. It moves in whole units, and stays on the griddle.
@@ -13,6 +13,7 @@
 7. One good spiral can fill any order, and a puddle can't.
 8. A second at the griddle is a second on my clock, even if my terminal can't show every frame, and no time passes while the game stands still.
 9. While a dosa is on the griddle, I can see where the ladle is and whether it's lifted.
+10. A dosa with 5 cm² of tears or more never gets three stars.
 
 ## Other rules
 - Every dosa is one ladleful, so a larger one has to be thinner.
@@ -27,6 +28,7 @@
 - Wet batter cools the iron more than set batter does, and scraps don't cool it.
 - Thinness has no score of its own. It follows from size and evenness.
 - A dosa starts at 100 points, and its faults can't take it below 0. Stars come at 40, 70 and 90.
+- Tears cost half a point for each cm², rounded up. From 5 cm² on, they cost at least 11.
 - The sizes come in the order medium, small, large, medium, large, giant. The dishes and customers are drawn at random, with no repeats.
 - Each order starts with the ladle in the middle, at light pressure. Only the pressure can be changed before the pour.
 - A dosa can be served at any time after the pour, and never leaves the griddle by itself.

@@ -21,7 +21,7 @@ pub fn Fault.cost(self, dish: Dish, dosa: Measures) -> Int {
     :large => 7 * excess(dosa.diameter - dish.width.centimeters, allowed: 1)
     :lopsided => 2 * excess(100 - dosa.roundness, allowed: 2)
     :lumpy => excess(100 - dosa.evenness, allowed: 6)
-    :torn => dosa.torn_spots.ceil_div(2)
+    :torn => max(dosa.torn_spots.ceil_div(2), if is_badly_torn(dosa) { 11 } else { 0 })
     :pale => 2 * excess(dish.crispness.shade - dosa.shade, allowed: shade_leeway)
     :dark => 2 * excess(dosa.shade - dish.crispness.shade, allowed: shade_leeway)
     :raw => 2 * excess(dosa.raw, allowed: 2)
@@ -32,6 +32,9 @@ pub fn Fault.cost(self, dish: Dish, dosa: Measures) -> Int {
 
 // How far from the ordered shade a dosa can be at no cost.
 pub const shade_leeway = 4
+
+// Anything less is only a nick.
+fn is_badly_torn(dosa: Measures) -> Bool { dosa.torn_spots >= 5 }
 
 fn excess(amount: Int, allowed: Int) -> Int { max(amount - allowed, 0) }
 

@@ -24,6 +24,11 @@ test "each fault is named, and costs points" {
   expect worst_fault(:plain, dosa) == fault and points(:plain, dosa) == expected
 }
 
+test "a nick costs half a point for each cm², and from 5 cm² on, tears cost at least 11" {
+  (torn_spots, expected) = each((0, 100), (4, 98), (5, 89), (22, 89), (23, 88))
+  expect points(:plain, Measures { ..flawless, torn_spots }) == expected
+}
+
 test "faults add up, and the customer names the worst" {
   dosa = Measures { ..flawless, diameter: 26, torn_spots: 40 }
   expect worst_fault(:plain, dosa) == :torn and points(:plain, dosa) == 73
