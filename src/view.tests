@@ -453,3 +453,11 @@ test "a dosa with a nick still gets three stars and praise" {
   expect has_line(review, "Tears    1 cm²", " -1") and review.contains("★★★  99 points")
   expect review.contains("Now that's one good spiral.")
 }
+
+test "a dosa that even taps tore apart is blamed for its tears, and not for its shape" {
+  review = review_of_spiral(:masala, beat: 20)
+  expect review.contains("Size     26 cm") and review.contains("☆☆☆  0 points")
+  expect has_line(review, "Round    58%", " -80") and has_line(review, "Tears    123 cm²", " -62")
+  expect review.contains("The chutney's falling through!")
+  expect review.contains("Ease off or lift when it drags.")
+}
