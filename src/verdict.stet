@@ -42,9 +42,27 @@ pub fn points(dish: Dish, dosa: Measures) -> Percent {
   max(100 - Fault.all.sum(fault => fault.cost(dish, dosa)), 0)
 }
 
+// Returns the fault that the customer remarks on, and that the advice is about.
 pub fn worst_fault(dish: Dish, dosa: Measures) -> Fault? {
+  // A torn dosa is never blamed for its shape.
+  claim if dosa.torn_spots >= 5 { result != :lopsided }
+
+  // Only a flawless dosa escapes blame, and none is blamed for a fault that it doesn't have.
+  claim (result is none) == every fault in Fault.all { fault.cost(dish, dosa) == 0 }
+  claim if result is some(blamed) { blamed.cost(dish, dosa) > 0 }
+
+  // It's the costliest fault, or else the tears that spoiled the shape.
+  claim if result is some(blamed) {
+    is_costliest(blamed, dish, dosa)
+      or (blamed == :torn and dosa.torn_spots >= 5 and is_costliest(:lopsided, dish, dosa))
+  }
+
   worst = try Fault.all.max_by(fault => fault.cost(dish, dosa))
   if worst.cost(dish, dosa) > 0 { worst } else { none }
+}
+
+spec fn is_costliest(fault: Fault, dish: Dish, dosa: Measures) -> Bool {
+  every other in Fault.all { other.cost(dish, dosa) <= fault.cost(dish, dosa) }
 }
 
 pub const max_stars = 3
