@@ -29,6 +29,7 @@ None.
 - Thinness has no score of its own. It follows from size and evenness.
 - A dosa starts at 100 points, and its faults can't take it below 0. Stars come at 40, 70 and 90.
 - Tears cost half a point for each cm², rounded up. From 5 cm² on, they cost at least 11.
+- The remark and the advice are for the costliest fault. If that's roundness, and there are 5 cm² of tears or more, they're for the tears. A tie goes to the first of size, roundness, evenness, tears, browning, raw and burnt.
 - The sizes come in the order medium, small, large, medium, large, giant. The dishes and customers are drawn at random, with no repeats.
 - Each order starts with the ladle in the middle, at light pressure. Only the pressure can be changed before the pour.
 - A dosa can be served at any time after the pour, and never leaves the griddle by itself.

@@ -58,6 +58,7 @@ pub fn worst_fault(dish: Dish, dosa: Measures) -> Fault? {
   }
 
   worst = try Fault.all.max_by(fault => fault.cost(dish, dosa))
+  if worst == :lopsided and is_badly_torn(dosa) { return :torn }
   if worst.cost(dish, dosa) > 0 { worst } else { none }
 }
 

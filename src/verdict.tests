@@ -34,4 +34,15 @@ test "faults add up, and the customer names the worst" {
   expect worst_fault(:plain, dosa) == :torn and points(:plain, dosa) == 73
 }
 
+test "a poor shape is put down to tears from 5 cm² on, and no other fault is" {
+  ragged = Measures { ..flawless, roundness: 84, torn_spots: 5 }
+  expect worst_fault(:plain, ragged) == :torn
+  expect worst_fault(:plain, Measures { ..ragged, torn_spots: 4 }) == :lopsided
+  expect worst_fault(:plain, Measures { ..ragged, raw: 50 }) == :raw
+
+  // Each of these costs 28, as the shape does, and a tie goes to the earlier fault.
+  expect worst_fault(:plain, Measures { ..ragged, diameter: 23 }) == :small
+  expect worst_fault(:plain, Measures { ..ragged, raw: 16 }) == :torn
+}
+
 expect [39, 40, 69, 70, 89, 90].map(score => stars(score)) == [0, 1, 1, 2, 2, 3]
