@@ -14,10 +14,13 @@ None.
 8. A second at the griddle is a second on my clock, even if my terminal can't show every frame, and no time passes while the game stands still.
 9. While a dosa is on the griddle, I can see where the ladle is and whether it's lifted.
 10. A dosa with 5 cm² of tears or more never gets three stars.
+11. Every customer in a rush is served once or leaves, never both, and my takings are exactly what those I served have paid.
+12. Nobody leaves before their 40 seconds are up, or after I've poured for them.
+13. The flame changes a dosa only through the iron under it, and a higher flame never leaves bare iron cooler.
 
 ## Other rules
 - Every dosa is one ladleful, so a larger one has to be thinner.
-- A breakfast is six orders. Customers wait as long as it takes, and nothing is saved.
+- A breakfast is six orders, on a medium flame, with no queue or money. Its customers wait as long as it takes. Nothing is saved, in either game.
 - Less pressure has to be safer only within one tick. A lighter ladle leaves thicker batter, which sets deeper, so a slow spiral can later tear a few cells that a harder one would have spared.
 - Two stars fill an order, so a puddle may earn one. One good spiral can earn three for every dish.
 - Cells hold together along a side, and not at a corner. Scraps belong to no piece.
@@ -30,10 +33,17 @@ None.
 - A dosa starts at 100 points, and its faults can't take it below 0. Stars come at 40, 70 and 90.
 - Tears cost half a point for each cm², rounded up. From 5 cm² on, they cost at least 11.
 - The remark and the advice are for the costliest fault. If that's roundness, and there are 5 cm² of tears or more, they're for the tears. A tie goes to the first of size, roundness, evenness, tears, browning, raw and burnt.
-- The sizes come in the order medium, small, large, medium, large, giant. The dishes and customers are drawn at random, with no repeats.
-- Each order starts with the ladle in the middle, at light pressure. Only the pressure can be changed before the pour.
+- At breakfast, the sizes come in the order medium, small, large, medium, large, giant. In either game, the dishes and customers are drawn at random, with no repeats.
+- After each plate, the ladle starts in the middle, at light pressure. Only its pressure can be changed before the pour, and that stays as it is when another customer is chosen, by Tab or because one left.
 - A dosa can be served at any time after the pour, and never leaves the griddle by itself.
-- Time stands still while a plate is on show, during a pause, and while the terminal is too small. It's never made up afterward.
+- Time stands still while a plate is on show, during a pause, and while the terminal is too small. It's never made up afterward. Arrivals and patience stand still with it, and the flame and the chosen customer can't be changed.
 - On a slow terminal no key is lost, and keys act when they arrive, in the order pressed.
 - If the program itself is held up for more than a second, at most one second passes in the game.
-- A new breakfast starts on a fully heated griddle.
+- A new breakfast or rush starts on a fully heated griddle, at medium flame.
+- At the start of a rush, after serving, or when the chosen customer leaves, whoever has waited longest is chosen. With nobody there, there's no ring, I can't pour, and time runs on.
+- The queue's seconds are rounded down, so they're the tip that three stars would earn now. A customer shows 0 for their last second.
+- At any flame, the rim is as many degrees cooler than the middle, and the iron follows a new flame at the pace at which a cool patch fades.
+- The cool patch is judged against the heat that the iron would have had with no dosa on it. So a low flame, or iron that's still heating up, isn't drawn as a patch, and a patch on a high flame is blue even above 230 °C.
+- If a rush's last customer leaves, the table appears at once. An empty leaf can be selected there, but has no closer look.
+- The best takings include the rush that has just ended, and last through any breakfasts in between.
+- When the ladle is at the ring and the dosa is 6 cm or more short, for whatever reason, the cue says that I've outrun the batter, in place of "One last turn".
