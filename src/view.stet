@@ -36,7 +36,7 @@ pub fn show(edit app: App, medium: Medium) {
     }
   })
 
-  if ui.is_pressed(:char('q')) { ui.quit() }
+  if is_letter_pressed('q') { ui.quit() }
 }
 
 fn page(edit app: App, medium: Medium) {
@@ -89,7 +89,7 @@ fn cooking_screen(edit app: App, medium: Medium) {
 fn paused_screen(edit app: App, medium: Medium) {
   griddle(app.kitchen, medium)
   ui.label("Paused. Press p to go on, or q to quit.", style: styles.heading, align: :center)
-  if ui.is_pressed(:char('p')) { app.screen = :kitchen }
+  if is_letter_pressed('p') { app.screen = :kitchen }
 }
 
 fn served_screen(edit app: App, medium: Medium) {
@@ -121,10 +121,10 @@ fn summary_screen(edit app: App, medium: Medium) {
   })
 
   key_line("← → choose   Enter look closer   n new breakfast")
-  if ui.is_pressed(:left) or ui.is_pressed(:char('a')) { app.move_selection(-1) }
-  if ui.is_pressed(:right) or ui.is_pressed(:char('d')) { app.move_selection(1) }
+  if ui.is_pressed(:left) or is_letter_pressed('a') { app.move_selection(-1) }
+  if ui.is_pressed(:right) or is_letter_pressed('d') { app.move_selection(1) }
   if ui.is_pressed(:enter) { app.screen = :close_up }
-  if ui.is_pressed(:char('n')) { app.start_over() }
+  if is_letter_pressed('n') { app.start_over() }
 }
 
 fn small_plate(plate: Plate, is_selected: Bool, rows: Size, medium: Medium) {
@@ -156,9 +156,9 @@ const ladle_keys: List<(Key, Char, Adjustment)> = [
 fn live_griddle(edit app: App, medium: Medium) {
   griddle(app.kitchen, medium)
   _ = ui.every("tick", heat.tick)  // This runs the view again, which keeps time.
-  if ui.is_pressed(:char('p')) { app.screen = :paused }
+  if is_letter_pressed('p') { app.screen = :paused }
   for (arrow, letter, adjustment) in ladle_keys {
-    if ui.is_pressed(arrow) or ui.is_pressed(:char(letter)) { app.kitchen.adjust(adjustment) }
+    if ui.is_pressed(arrow) or is_letter_pressed(letter) { app.kitchen.adjust(adjustment) }
   }
 }
 
@@ -186,4 +186,9 @@ fn picture_beside(paint: fn() -> Picture, medium: Medium, text: fn()) {
 
 fn key_line(keys: Str) {
   ui.label("{keys}   q quit", style: styles.quiet, align: :center)
+}
+
+// A letter works with Caps Lock on, too.
+fn is_letter_pressed(letter: Char) -> Bool {
+  ui.is_pressed(:char(letter)) or ui.is_pressed(:char(letter.upper_ascii()))
 }

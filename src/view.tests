@@ -41,11 +41,21 @@ test "the first screen shows the order and the keys" {
 }
 
 test "the arrows and the letters steer the ladle" {
-  keys = each("{right}{right}{right}{left}{down}{down}{up}", Text("dddassw"))
+  keys = each("{right}{right}{right}{left}{down}{down}{up}", Text("dddassw"), Text("DDDASSW"))
   var player = Player.new()
   player.press(" {keys}", ticks: 15)
   expect player.app.kitchen.ladle.reach_cm() == 2.0
   expect player.app.kitchen.ladle.pressure == :steady
+}
+
+test "pausing and the table's letters work with Caps Lock on" {
+  var player = Player.new()
+  player.press("P")
+  expect player.screen().contains("Paused")
+  player.press("P" + " \r ".repeat(6) + "DDA")
+  expect player.app.selected_plate == 1
+  player.press("N")
+  expect player.screen().contains("order 1 of 6")
 }
 
 test "Enter serves once, and holding it doesn't skip the plate" {
