@@ -8,6 +8,7 @@ pub table Cue | is_urgent: Bool | words: Str {
   widen       | false           | "Keep tapping → to widen."
   dragging    | true            | "It's dragging! Move on, ease off or lift."
   lift        | false           | "One last turn, and then lift."
+  outrun      | true            | "You've outrun the batter. Tap ← to go back for it."
   wait        | false           | "Let it cook."
   serve       | true            | "It's ready. Serve it!"
   overdone    | true            | "It's getting too dark. Serve it!"
@@ -15,11 +16,15 @@ pub table Cue | is_urgent: Bool | words: Str {
 
 pub const risky_drag = 80
 
+// One last turn can't make up this many centimeters.
+const outrun_shortfall = 6
+
 pub fn cue(dish: Dish, dosa: Measures, ladle: Ladle, drag: Size) -> Cue {
   if Fault.dark.cost(dish, dosa) > 0 { return :overdone }
   if Fault.pale.cost(dish, dosa) == 0 and Fault.raw.cost(dish, dosa) == 0 { return :serve }
   if ladle.is_lifted { return :wait }
   if drag >= risky_drag { return :dragging }
   is_at_edge = 2.0 * (ladle.reach_cm() + bowl_radius) >= F64(dish.width.centimeters)
-  if is_at_edge { :lift } else { :widen }
+  if not is_at_edge { return :widen }
+  if dish.width.centimeters - dosa.diameter >= outrun_shortfall { :outrun } else { :lift }
 }

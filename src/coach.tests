@@ -1,6 +1,7 @@
 import ./cook { good_beat, new_kitchen, wait }
 import ./dosa { Dosa }
 import ./kitchen { Kitchen }
+import ./ladle { Adjustment }
 
 fn cue_in(kitchen: Kitchen) -> Cue? {
   :cooking(dosa) = kitchen.stage else return none
@@ -24,6 +25,7 @@ test "a cook who does as the cues say gets three stars for every order" {
           wait(edit kitchen, 3 * good_beat)
           kitchen.adjust(:lift_or_lower)
         }
+        :outrun => kitchen.adjust(:narrow)
         :wait => {}
         :serve | :overdone => kitchen.serve()
       }
@@ -31,6 +33,53 @@ test "a cook who does as the cues say gets three stars for every order" {
   }
 
   expect kitchen.plates.map(plate => plate.stars()) == [3, 3, 3, 3, 3, 3]
+}
+
+// Widens the first order's spiral at this beat, and stops as the ladle reaches the ring.
+fn at_the_ring(beat: Int) -> Kitchen {
+  var kitchen = new_kitchen(), ticks = 0
+  kitchen.adjust(:press_harder)
+  kitchen.pour()
+  wait(edit kitchen, 10)
+  while 2.0 * (kitchen.ladle.reach_cm() + bowl_radius) < 28.0 {
+    if ticks % beat == 0 { kitchen.adjust(:widen) }
+    kitchen.tick()
+    ticks += 1
+  }
+
+  kitchen
+}
+
+test "at the ring, a held key has outrun the batter, and a good spiral needs one last turn" {
+  (beat, shortfall, words) =
+    each((1, 8, "You've outrun the batter."), (8, 3, "One last turn, and then lift."))
+  kitchen = at_the_ring(beat)
+  expect Measures.of(dosa_in(kitchen).cells).diameter == 28 - shortfall
+  expect cue_in(kitchen) is some(shown) and shown.words.starts_with(words)
+}
+
+test "the batter is outrun from 6 cm short, and only with the ladle down at the ring" {
+  var ladle = at_the_ring(8).ladle
+  expect cue(:plain, Measures { diameter: 23 }, ladle, 0) == :lift
+  short = Measures { diameter: 22 }
+  expect cue(:plain, short, ladle, 0) == :outrun
+  expect cue(:plain, short, ladle, risky_drag) == :dragging
+  expect cue(:family, short, ladle, 0) == :widen
+  ladle.adjust(:lift_or_lower)
+  expect cue(:plain, short, ladle, 0) == :wait
+}
+
+test "going back for outrun batter spreads it further than staying at the ring" {
+  var stayed = at_the_ring(1), returned = copy stayed
+  for adjustment in [Adjustment.narrow, :widen] {
+    for _ in 0..7 {
+      returned.adjust(adjustment)
+      wait(edit returned, good_beat)
+      wait(edit stayed, good_beat)
+    }
+  }
+
+  expect Measures.of(dosa_in(returned).cells).diameter > Measures.of(dosa_in(stayed).cells).diameter
 }
 
 test "a ladle that lingers is warned at least half a second before it tears" {
