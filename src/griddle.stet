@@ -1,7 +1,7 @@
 // The iron's heat. The burner warms it, batter cools it, and it remembers both for a while.
 import ./batter { Cell }
 import ./grid { Side, Spot }
-import ./heat { Heat, boiling, degree, hottest, ticks_per_second }
+import ./heat { Heat, boiling, degree, ticks_per_second }
 
 // Each pull on a spot's heat closes one part in this many of its gap at every tick.
 const burner_lag = 12 * ticks_per_second
@@ -9,23 +9,33 @@ const wet_batter_lag = 10 * ticks_per_second
 const set_batter_lag = 20 * ticks_per_second
 const neighbor_lag = 4 * ticks_per_second
 
-pub type Griddle { pub readonly iron: List<Heat> } where iron.size == grid.spot_count
+// `middle` is the heat near which the bare middle of the griddle settles.
+pub table Flame | middle: Heat {
+  low           | 180 * degree
+  medium        | 230 * degree
+  high          | 350 * degree
+}
+
+// The flame is under the middle, so the rim runs cooler.
+fn Flame.heat_at(self, spot: Spot) -> Heat { @middle - grid.distance_squared(spot) * degree / 20 }
+
+pub type Griddle { pub readonly iron: List<Heat>, pub readonly flame: Flame = :medium }
+  where iron.size == grid.spot_count
   // However many dosas it has cooked, it has heat to give the next.
   claim every here in @iron { here >= boiling + degree }
 
 // Returns a griddle that has had all the time it needs to warm up.
 pub fn Griddle.new() -> Griddle {
-  Griddle { iron: List.filled_by(grid.spot_count, spot => burner_heat(spot)) }
+  Griddle { iron: List.filled_by(grid.spot_count, spot => Flame.medium.heat_at(spot)) }
 }
 
-// The flame is under the middle, so the rim runs cooler.
-pub fn burner_heat(spot: Spot) -> Heat { hottest - grid.distance_squared(spot) * degree / 20 }
+pub fn Griddle.set_flame(edit self, flame: Flame) { @flame = flame }
 
 // Lets one tick pass with these cells on the iron.
 pub fn Griddle.tick_under(edit self, cells: [Cell]) {
   require cells.size == grid.spot_count
 
-  claim @follows(old self, cells)
+  claim @follows(old self, cells) and @flame == old @flame
 
   before = self
   proof grid.spots_are_the_griddle()
@@ -39,12 +49,12 @@ pub fn Griddle.tick_under(edit self, cells: [Cell]) {
         }
     }
 
-    @iron[spot] = next_heat(before.evened_out(spot), burner_heat(spot), cells[spot])
+    @iron[spot] = next_heat(before.evened_out(spot), @flame.heat_at(spot), cells[spot])
   }
 }
 
 pub fn Griddle.tick_bare(edit self) {
-  claim @follows_bare(old self)
+  claim @follows_bare(old self) and @flame == old @flame
 
   @tick_under(List.filled(grid.spot_count, Cell {}))
 }
@@ -64,7 +74,7 @@ pub spec fn Griddle.heat_after(self, spot: Spot, cell: Cell) -> Int {
   claim result >= boiling + degree
 
   if not grid.is_on_griddle(spot) { return @iron[spot] }
-  next_heat(@evened_out(spot), burner_heat(spot), cell)
+  next_heat(@evened_out(spot), @flame.heat_at(spot), cell)
 }
 
 // Returns a spot's heat after it has traded a little with its neighbors.
@@ -98,10 +108,13 @@ pub proof fn batter_cools_the_iron(now: Heat, burner: Heat, cell: Cell) {
 }
 
 // `used` and `bare` are two griddles tick by tick, and `loads` is what lay on the first at each.
+// The flame may go up and down in any way, as long as it's the same under both.
 pub proof fn a_dosa_leaves_a_cool_patch(used: [Griddle], bare: [Griddle], loads: [List<Cell>]) {
   require used.size == loads.size + 1, bare.size == used.size, used[0] == bare[0]
   require every tick, cells in loads {
-    used[tick + 1].follows(used[tick], cells) and bare[tick + 1].follows_bare(bare[tick])
+    used[tick].flame == bare[tick].flame
+      and used[tick + 1].follows(used[tick], cells)
+      and bare[tick + 1].follows_bare(bare[tick])
   }
 
   end = loads.size
@@ -122,7 +135,31 @@ pub proof fn a_dosa_leaves_a_cool_patch(used: [Griddle], bare: [Griddle], loads:
   }
 }
 
+// `lower` and `higher` are two bare griddles tick by tick, and the second starts no cooler.
+pub proof fn a_higher_flame_never_leaves_bare_iron_cooler(lower: [Griddle], higher: [Griddle]) {
+  require lower.size > 0, higher.size == lower.size
+  require every spot: Spot { lower[0].iron[spot] <= higher[0].iron[spot] }
+  require every tick in 0..lower.size - 1 {
+    Int(lower[tick].flame) <= Int(higher[tick].flame)
+      and lower[tick + 1].follows_bare(lower[tick])
+      and higher[tick + 1].follows_bare(higher[tick])
+  }
+
+  end = lower.size - 1
+  claim every spot: Spot { lower[end].iron[spot] <= higher[end].iron[spot] }
+
+  if end > 0 {
+    a_higher_flame_never_leaves_bare_iron_cooler(lower[..end], higher[..end])
+    prove every spot: Spot {
+      lower[end - 1].heat_after(spot, Cell {}) <= higher[end - 1].heat_after(spot, Cell {})
+    } by {
+      cooler_iron_stays_cooler(lower[end - 1], higher[end - 1], spot)
+    }
+  }
+}
+
 proof fn cooler_iron_stays_cooler(cool: Griddle, hot: Griddle, spot: Spot) {
+  require Int(cool.flame) <= Int(hot.flame)
   require every other: Spot { cool.iron[other] <= hot.iron[other] }
 
   claim cool.heat_after(spot, Cell {}) <= hot.heat_after(spot, Cell {})

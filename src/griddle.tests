@@ -12,7 +12,7 @@ fn Griddle.cook_puddle(edit self, seconds: Int) -> Dosa {
 
 fn Griddle.degrees_lost(self, x: Int) -> Int {
   spot = grid.spot_at(x, 0) else panic("that's off the griddle")
-  (burner_heat(spot) - @iron[spot]) / degree
+  (@flame.heat_at(spot) - @iron[spot]) / degree
 }
 
 test "a dosa leaves a cool patch of its own size, which fades" {
@@ -46,4 +46,26 @@ fn heat_under(cell: Cell) -> Heat {
   var griddle = Griddle.new()
   griddle.tick_under(List.filled(grid.spot_count, cell))
   griddle.iron[grid.center]
+}
+
+fn Griddle.burn(edit self, flame: Flame, ticks: Int) {
+  @set_flame(flame)
+  for _ in 0..ticks { @tick_bare() }
+}
+
+test "the iron follows a new flame at the pace at which it recovers" {
+  (flame, ticks, least, most) =
+    each((Flame.high, 1, 230, 231), (Flame.high, 300, 304, 307), (Flame.low, 300, 197, 199))
+  var griddle = Griddle.new()
+  griddle.burn(flame, ticks)
+  expect least * degree < griddle.iron[grid.center] < most * degree
+}
+
+test "the middle settles near each flame's heat, and the rim stays as much cooler" {
+  (flame, degrees) = each((Flame.low, 180), (Flame.medium, 230), (Flame.high, 350))
+  var griddle = Griddle.new()
+  griddle.burn(flame, 120 * ticks_per_second)
+  (middle, rim) = (griddle.iron[grid.center], griddle.iron[grid.center + grid.radius])
+  expect (middle - degrees * degree).abs() < degree
+  expect 19 * degree < middle - rim < 22 * degree
 }

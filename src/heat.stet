@@ -6,7 +6,7 @@ pub const ticks_per_second = 1000 / tick.ms()
 
 pub const degree = 1000
 pub const boiling = 100 * degree
-pub const hottest = 230 * degree
+pub const hottest = 350 * degree
 
 // The iron's temperature, in thousandths of a degree Celsius.
 pub type Heat = Int where boiling <= it <= hottest
