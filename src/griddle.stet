@@ -16,11 +16,17 @@ pub table Flame | middle: Heat {
   high          | 350 * degree
 }
 
-// The flame is under the middle, so the rim runs cooler.
-fn Flame.heat_at(self, spot: Spot) -> Heat { @middle - grid.distance_squared(spot) * degree / 20 }
+fn Flame.heat_at(self, spot: Spot) -> Heat { @middle - drop_from_middle(spot) }
 
-pub type Griddle { pub readonly iron: List<Heat>, pub readonly flame: Flame = :medium }
-  where iron.size == grid.spot_count
+// The flame is under the middle, so the rim runs cooler.
+fn drop_from_middle(spot: Spot) -> Int { grid.distance_squared(spot) * degree / 20 }
+
+pub type Griddle {
+  pub readonly iron: List<Heat>,
+  pub readonly flame: Flame = :medium,
+  // About how hot the middle would be by now, if no dosa had ever been on it.
+  unused_middle: Heat = Flame.medium.middle,
+} where iron.size == grid.spot_count
   // However many dosas it has cooked, it has heat to give the next.
   claim every here in @iron { here >= boiling + degree }
 
@@ -30,6 +36,13 @@ pub fn Griddle.new() -> Griddle {
 }
 
 pub fn Griddle.set_flame(edit self, flame: Flame) { @flame = flame }
+
+// Returns how hot a spot would be if the flame had stayed on medium. This tells a cool patch from a
+// low flame. Batter draws a share of the heat above boiling, so that's what is scaled.
+pub fn Griddle.heat_on_medium(self, spot: Spot) -> Int {
+  unused = @unused_middle - drop_from_middle(spot)
+  boiling + (@iron[spot] - boiling) * (Flame.medium.heat_at(spot) - boiling) / (unused - boiling)
+}
 
 // Lets one tick pass with these cells on the iron.
 pub fn Griddle.tick_under(edit self, cells: [Cell]) {
@@ -51,6 +64,8 @@ pub fn Griddle.tick_under(edit self, cells: [Cell]) {
 
     @iron[spot] = next_heat(before.evened_out(spot), @flame.heat_at(spot), cells[spot])
   }
+
+  @unused_middle = next_heat(@unused_middle, @flame.middle, Cell {})
 }
 
 pub fn Griddle.tick_bare(edit self) {

@@ -61,6 +61,12 @@ test "the iron follows a new flame at the pace at which it recovers" {
   expect least * degree < griddle.iron[grid.center] < most * degree
 }
 
+test "on a flame that has stayed on medium, the picture goes by the iron's own heat" {
+  var griddle = Griddle.new()
+  _ = griddle.cook_puddle(15)
+  for spot in grid.spots { expect griddle.heat_on_medium(spot) == griddle.iron[spot] }
+}
+
 test "the middle settles near each flame's heat, and the rim stays as much cooler" {
   (flame, degrees) = each((Flame.low, 180), (Flame.medium, 230), (Flame.high, 350))
   var griddle = Griddle.new()

@@ -11,5 +11,5 @@ pub const hottest = 350 * degree
 // The iron's temperature, in thousandths of a degree Celsius.
 pub type Heat = Int where boiling <= it <= hottest
 
-// Bare iron is never this cool, unless a dosa has just been on it.
+// On a medium flame, bare iron is never this cool, unless a dosa has just been on it.
 pub const cool_degrees = 200

@@ -33,6 +33,7 @@ const iron_ramp: Ramp = [
   (190.0, srgb(0x2e3540)),
   (210.0, srgb(0x302a2a)),
   (230.0, srgb(0x4e241e)),
+  (350.0, srgb(0x961c1c)),
 ]
 
 // The steel ladle glows as it comes near to tearing the batter.
@@ -54,7 +55,8 @@ pub fn griddle(kitchen: Kitchen) -> Picture {
   drag = if kitchen.stage is :cooking(dosa) { dosa.drag(kitchen.ladle) } else { 0 }
   Picture.of(spot => {
     if not grid.is_on_griddle(spot) { return blank }
-    iron = iron_pixel(kitchen.griddle.iron[spot], is_on_guide(spot, width))
+    on_medium = kitchen.griddle.heat_on_medium(spot)
+    iron = iron_pixel(kitchen.griddle.iron[spot], on_medium, is_on_guide(spot, width))
     :cooking(dosa) = kitchen.stage else return iron
     with_ladle(with_batter(iron, dosa.cells[spot]), spot, kitchen.ladle, drag)
   })
@@ -69,15 +71,32 @@ fn is_on_guide(spot: Spot, width: Width) -> Bool {
   (4 * grid.distance_squared(spot)).isqrt() - width.centimeters is 0 | 1
 }
 
-fn iron_pixel(iron: Heat, is_guide: Bool) -> Pixel {
-  degrees = iron / heat.degree
+// The iron's ramp is gray here, between blue and red.
+const gray_degrees = 210
+
+// A cool patch is drawn as it would be on a medium flame, so that it's blue at any flame. Other
+// iron is drawn by its own heat, but a low flame only turns it gray.
+fn shown_degrees(iron: Heat, on_medium: Int) -> Int {
+  patch = on_medium / heat.degree
+  if patch < heat.cool_degrees { patch } else { max(iron / heat.degree, min(patch, gray_degrees)) }
+}
+
+fn iron_pixel(iron: Heat, on_medium: Int, is_guide: Bool) -> Pixel {
+  degrees = shown_degrees(iron, on_medium)
   color = color_on(iron_ramp, F32(degrees))
   if is_guide {
     return Pixel { color: color.mix(shading.white, 0.05), ink: :guide }
   }
 
   if degrees < heat.cool_degrees { return Pixel { color, ink: :cool_iron } }
-  Pixel { color, ink: if degrees < 220 { :warm_iron } else { :hot_iron } }
+  ink: Ink = match degrees {
+    0..=219 => :warm_iron
+    220..=230 => :hot_iron
+    231..=289 => :glowing_iron
+    else => :blazing_iron
+  }
+
+  Pixel { color, ink }
 }
 
 // A banana leaf, with a rib across the middle and veins that slant away from it.

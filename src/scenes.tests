@@ -1,5 +1,7 @@
 import extra/tui { Color, Frame }
 import ./cook { make, new_kitchen }
+import ./dosa { Dosa }
+import ./griddle { Flame, Griddle }
 import ./picture { Medium }
 import ./shapes { drawn, golden }
 import ./tiles { Tile }
@@ -198,6 +200,56 @@ fn spots_with(symbol: Char, scene: Picture) -> List<Spot> {
   grid.spots.filter(spot => rows[spot / 43][spot % 43] == :symbol(symbol))
 }
 
+fn bare_pixel(hob: Griddle, spot: Spot, is_guide: Bool = false) -> Pixel {
+  iron_pixel(hob.iron[spot], hob.heat_on_medium(spot), is_guide)
+}
+
+fn bare_iron(hob: Griddle) -> Picture {
+  Picture.of(spot => if grid.is_on_griddle(spot) { bare_pixel(hob, spot) } else { blank })
+}
+
+fn after_flames(flames: [Flame], ticks: Int) -> Griddle {
+  var hob = Griddle.new()
+  for flame in flames {
+    hob.set_flame(flame)
+    for _ in 0..ticks { hob.tick_bare() }
+  }
+
+  hob
+}
+
+test "iron that's hotter than a medium flame makes it looks hotter, in every medium" {
+  [usual, hotter, hottest] = [0, 100, 1000].map(ticks => bare_iron(after_flames([:high], ticks)))
+    else panic("there are three")
+  expect spots_with('~', usual).is_empty() and spots_with('~', hotter).size == grid.spots.size
+  reds = [usual, hotter, hottest].map(scene => channels(colors(scene, :true_color)[grid.center])[0])
+  expect reds[0] + 20 < reds[1] and reds[1] + 20 < reds[2]
+  expect [usual, hotter, hottest].map(scene => colors(scene, :numbered_colors)[grid.center])
+    == [:numbered(52), :numbered(88), :numbered(124)]
+}
+
+test "no change of flame looks like a cool patch" {
+  hob = after_flames([each(Flame.all), each(Flame.all)], ticks: each(25, 300, 1500))
+  expect spots_with('.', bare_iron(hob)).is_empty()
+}
+
+test "a dosa's cool patch shows at any flame, even one that has just changed, and then fades" {
+  var hob = after_flames([each(Flame.all)], ticks: 1000), puddle = Dosa.pour()
+  hob.set_flame(each(Flame.all))
+  for _ in 0..250 {
+    puddle.cook(hob.iron)
+    hob.tick_under(puddle.cells)
+  }
+
+  scene = bare_iron(hob)
+  patch = spots_with('.', scene)
+  expect patch.size > 100 and patch.all(spot => grid.distance_squared(spot) <= 9 * 9)
+  [red, _, blue] = channels(colors(scene, :true_color)[grid.center])
+  expect blue > red + 20 and colors(scene, :numbered_colors)[grid.center] == :numbered(24)
+  for _ in 0..500 { hob.tick_bare() }
+  expect spots_with('.', bare_iron(hob)).is_empty()
+}
+
 test "the ring on the griddle is just outside the size of the current order" {
   var kitchen = new_kitchen()
   for order in copy kitchen.orders {
@@ -247,7 +299,7 @@ fn without_ladle(kitchen: Kitchen) -> Picture {
   Picture.of(spot => {
     if not grid.is_on_griddle(spot) { return blank }
     is_guide = is_on_guide(spot, kitchen.order().dish.width)
-    with_batter(iron_pixel(kitchen.griddle.iron[spot], is_guide), dosa.cells[spot])
+    with_batter(bare_pixel(kitchen.griddle, spot, is_guide), dosa.cells[spot])
   })
 }
 
@@ -309,7 +361,7 @@ fn drawn_under(
   drag: Size = 0,
 ) -> List<Tile> {
   scene = Picture.of(spot => {
-    under = with_batter(iron_pixel(iron, false), cells[spot])
+    under = with_batter(iron_pixel(iron, iron, false), cells[spot])
     if ladle is some(held) { with_ladle(under, spot, held, drag) } else { under }
   })
 
@@ -379,7 +431,7 @@ test "a lifted ladle hides no mark of a tear" (
     torn = drawn_under(lifted(ladle), cells, iron, columns, medium)
     expect torn != whole
     for at, tile in drawn_under(none, cells, iron, columns, medium) {
-      if tile is :symbol(symbol) and symbol is 'x' | ',' | ' ' | '.' {
+      if tile is :symbol(symbol) and symbol is 'x' | ',' | ' ' | '.' | '~' {
         expect torn[at] == tile or torn[at] == :reversed(symbol)
       }
     }
