@@ -1,0 +1,125 @@
+// The customers of a rush hour: when each comes, how long they wait, and who's chosen.
+import ./heat { ticks_per_second }
+
+pub const customer_count = 10
+
+// Customers are numbered in order of arrival.
+pub type Customer = Int where 0 <= it < customer_count
+
+const arrival_gap = 10 * ticks_per_second
+const patience = 40 * ticks_per_second
+
+// The first two are there at the start.
+fn arrival(customer: Customer) -> Size { max(customer - 1, 0) * arrival_gap }
+
+// A customer is `staying` once their dosa has been poured.
+pub type Standing = coming | waiting | staying | served | left
+
+pub type Queue {
+  // The ticks since the rush started.
+  pub readonly now: Size = 0,
+  pub readonly standings: [Standing; customer_count],
+  pub readonly chosen: Customer? = none,
+}
+  // Everyone comes on time, and waits for exactly 40 seconds unless they've been poured for.
+  claim every customer: Customer {
+    waited = @now - max(customer - 1, 0) * 10 * ticks_per_second
+    match @standings[customer] {
+      :coming => waited < 0
+      :waiting => 0 <= waited < 40 * ticks_per_second
+      :staying => waited >= 0 and @chosen == customer
+      :served => waited >= 0
+      :left => waited >= 40 * ticks_per_second
+    }
+  }
+  // Someone who's there is chosen, unless nobody is.
+  claim if @chosen is some(customer) {
+    is_there(@standings[customer])
+  } else {
+    every customer: Customer { not is_there(@standings[customer]) }
+  }
+  claim every method { @follows(old self) }
+
+// Nobody leaves once they've been poured for, and nobody who's served or gone comes back.
+pub spec fn Queue.follows(self, before: Queue) -> Bool {
+  every customer: Customer {
+    standing = @standings[customer]
+    match before.standings[customer] {
+      :coming => standing is :coming | :waiting
+      :waiting => standing is :waiting | :staying | :left
+      :staying => standing is :staying | :served
+      :served => standing is :served
+      :left => standing is :left
+    }
+  }
+}
+
+fn is_there(standing: Standing) -> Bool { standing is :waiting | :staying }
+
+fn longest_waiting(standings: [Standing; customer_count]) -> Customer? {
+  Customer.of(try standings.find(:waiting))
+}
+
+pub fn Queue.new() -> Queue {
+  var standings = [Standing.coming; customer_count]
+  for customer in 0..customer_count {
+    if arrival(customer) == 0 { standings[customer] = :waiting }
+  }
+
+  Queue { standings, chosen: longest_waiting(standings) }
+}
+
+// Returns those who are there, in order of arrival.
+pub fn Queue.line(self) -> List<Customer> {
+  var line = List<Customer>()
+  for customer in 0..customer_count {
+    if is_there(@standings[customer]) { line.push(customer) }
+  }
+
+  line
+}
+
+pub fn Queue.is_over(self) -> Bool { @standings.all(standing => standing is :served | :left) }
+
+pub fn Queue.patience_left(self, customer: Customer) -> Size {
+  max(arrival(customer) + patience - @now, 0)
+}
+
+pub fn Queue.seconds_left(self, customer: Customer) -> Size {
+  @patience_left(customer) / ticks_per_second
+}
+
+pub fn Queue.tick(edit self) {
+  claim @now == old @now + 1
+
+  @now += 1
+  for customer in 0..customer_count {
+    edit standing = @standings[customer]
+    if standing is :coming and @now >= arrival(customer) { standing = :waiting }
+    if standing is :waiting and @now >= arrival(customer) + patience { standing = :left }
+  }
+
+  if not (@chosen is some(chosen) and is_there(@standings[chosen])) {
+    @chosen = longest_waiting(@standings)
+  }
+}
+
+// Chooses the next in line, wrapping round. After the pour, it does nothing.
+pub fn Queue.choose_next(edit self) {
+  chosen = @chosen else return
+  if @standings[chosen] is :staying { return }
+  line = @line()
+  @chosen = line.first_where(customer => customer > chosen) else line[0]
+}
+
+// The chosen customer's dosa has been poured, so they stay until it's served.
+pub fn Queue.keep_chosen(edit self) {
+  if @chosen is some(chosen) { @standings[chosen] = :staying }
+}
+
+pub fn Queue.serve_chosen(edit self) {
+  if @chosen is some(chosen) and @standings[chosen] is :staying {
+    @standings[chosen] = :served
+    @chosen = longest_waiting(@standings)
+  }
+}
