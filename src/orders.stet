@@ -1,13 +1,14 @@
 // The menu, and who orders what.
 import random
 import ./ladle { Pressure }
+import ./queue { customer_count }
 
-// `pressure` is the one that spreads a ladleful to about this width.
-pub table Width | centimeters: Size | pressure: Pressure {
-  small         | 24                | :light
-  medium        | 28                | :steady
-  large         | 32                | :firm
-  giant         | 37                | :hard
+// `pressure` is the one that spreads a ladleful to about this width, and `price` is in rupees.
+pub table Width | centimeters: Size | pressure: Pressure | price: Size {
+  small         | 24                | :light             | 40
+  medium        | 28                | :steady            | 50
+  large         | 32                | :firm              | 60
+  giant         | 37                | :hard              | 80
 }
 
 pub table Crispness | shade: Size | praise: Str {
@@ -43,13 +44,23 @@ pub const order_count = 6
 pub fn breakfast(edit rng: random.Rng) -> List<Order> {
   claim result.size == order_count
 
-  var queue = copy customers, menu = Dish.all.map(dish => dish), orders = List<Order>()
-  rng.shuffle(edit queue)
+  var names = copy customers, menu = Dish.all.map(dish => dish), orders = List<Order>()
+  rng.shuffle(edit names)
   rng.shuffle(edit menu)
   for turn, width in widths {
     choice = menu.find_where(dish => dish.width == width) else panic("the menu is too short")
-    orders.push(Order { customer: queue[turn], dish: menu.remove(choice) })
+    orders.push(Order { customer: names[turn], dish: menu.remove(choice) })
   }
 
   orders
+}
+
+// Every customer comes once, and every dish is ordered once.
+pub fn rush_hour(edit rng: random.Rng) -> List<Order> {
+  claim result.size == customer_count
+
+  var names = copy customers, menu = Dish.all.map(dish => dish)
+  rng.shuffle(edit names)
+  rng.shuffle(edit menu)
+  List.filled_by(customer_count, turn => Order { customer: names[turn], dish: menu[turn] })
 }

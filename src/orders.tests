@@ -25,3 +25,18 @@ test "over many breakfasts, every dish and every customer comes" {
   expect Set.of(orders.map(order => order.dish)) == Set.of(Dish.all)
   expect Set.of(orders.map(order => order.customer)) == Set.of(customers)
 }
+
+test "in a rush, ten different customers order the ten dishes" (seed: u64) {
+  var rng = random.new(seed)
+  orders = rush_hour(edit rng)
+  expect orders.size == 10
+  expect Set.of(orders.map(order => order.dish)).size == 10
+  expect Set.of(orders.map(order => order.customer)).size == 10
+}
+
+test "over many rushes, every dish and every customer comes first" {
+  var rng = random.new(1), firsts = List<Order>()
+  for _ in 0..100 { firsts.push(rush_hour(edit rng)[0]) }
+  expect Set.of(firsts.map(order => order.dish)) == Set.of(Dish.all)
+  expect Set.of(firsts.map(order => order.customer)) == Set.of(customers)
+}
