@@ -5,14 +5,14 @@ import ./ladle { Adjustment }
 
 fn cue_in(kitchen: Kitchen) -> Cue? {
   :cooking(dosa) = kitchen.stage else return none
-  cue(kitchen.order().dish, Measures.of(dosa.cells), kitchen.ladle, dosa.drag(kitchen.ladle))
+  cue(cook.order(kitchen).dish, Measures.of(dosa.cells), kitchen.ladle, dosa.drag(kitchen.ladle))
 }
 
 test "a cook who does as the cues say gets three stars for every order" {
   var kitchen = new_kitchen()
   while not kitchen.is_finished() {
     kitchen.take_next_order()
-    while kitchen.ladle.pressure != kitchen.order().dish.width.pressure {
+    while kitchen.ladle.pressure != cook.order(kitchen).dish.width.pressure {
       kitchen.adjust(:press_harder)
     }
 

@@ -1,13 +1,15 @@
-// One breakfast, from the first pour to the last plate.
+// One breakfast or rush hour, from the first pour to the last plate.
 import random
 import ./batter { Cell }
 import ./dosa { Dosa, tears_in_a_tick }
 import ./grid { Spot }
-import ./griddle { Griddle }
+import ./griddle { Flame, Griddle }
 import ./heat { Heat }
 import ./ladle { Adjustment, Ladle }
 import ./measure { Measures, Percent }
 import ./orders { Order, breakfast, order_count }
+import ./payment { Payment }
+import ./queue { Customer, Queue, customer_count }
 import ./verdict
 
 pub type Stage =
@@ -15,27 +17,66 @@ pub type Stage =
   | cooking(Dosa)
   | served  // The last plate is on show, and time stands still.
 
-pub data Plate { order: Order, dosa: Dosa, measures: Measures }
+pub data Plate {
+  // The position of its order.
+  turn: Size,
+  order: Order,
+  dosa: Dosa,
+  measures: Measures,
+  // There's no money at breakfast.
+  payment: Payment? = none,
+}
 
 pub fn Plate.points(self) -> Percent { verdict.points(@order.dish, @measures) }
 
 pub fn Plate.stars(self) -> Size { verdict.stars(@points()) }
 
 pub type Kitchen {
+  // In a rush, these are in order of arrival.
   pub readonly orders: List<Order>,
+  // Only a rush has a queue.
+  pub readonly queue: Queue? = none,
+  // These are in the order in which they were served.
   pub readonly plates: List<Plate> = [],
   pub readonly stage: Stage = :waiting,
   pub readonly griddle: Griddle,
   pub readonly ladle: Ladle,
 }
-  claim @orders.size == order_count
-  claim if @stage is :served {
-    1 <= @plates.size <= order_count
-  } else {
-    @plates.size < order_count
+  claim @orders.size == if @queue is none { order_count } else { customer_count }
+  claim if @stage is :served { @plates.size >= 1 }
+  // Each plate goes to its own order, and is paid for only in a rush.
+  claim every plate in @plates {
+    plate.turn < @orders.size
+      and plate.order == @orders[plate.turn]
+      and (plate.payment is none) == (@queue is none)
   }
-  // Each plate goes to its own order, and no order is skipped or served twice.
-  claim every turn in 0..@plates.size { @plates[turn].order == @orders[turn] }
+  // At breakfast, no order is skipped or served twice, and the flame stays on medium.
+  claim if @queue is none {
+    (if @stage is :served { @plates.size <= order_count } else { @plates.size < order_count })
+      and @griddle.flame == :medium
+      and every turn in 0..@plates.size { @plates[turn].turn == turn }
+  }
+  // In a rush, each customer who has been served has one plate, and nobody else has any.
+  claim if @queue is some(queue) {
+    every customer: Customer {
+      @plates.count(plate => plate.turn == customer)
+        == if queue.standings[customer] is :served { 1 } else { 0 }
+    }
+  }
+  // A dosa on the griddle is always for a customer who's staying for it.
+  claim if @queue is some(queue) {
+    (@stage is :cooking(_))
+      == (queue.chosen is some(chosen) and queue.standings[chosen] is :staying)
+  }
+  // The queue only moves forward, and only time moves its clock.
+  claim every method {
+    if old @queue is some(before) {
+      @queue is some(after) and after.follows(before)
+    } else {
+      @queue is none
+    }
+  }
+  claim every method except [tick] { @queue?.now == (old @queue)?.now }
   // What's judged is the dosa on the plate.
   claim every plate in @plates { plate.measures == Measures.of(plate.dosa.cells) }
   // Nothing changes an order, or a plate that has been served.
@@ -51,23 +92,53 @@ pub type Kitchen {
     if old @stage is :cooking(_) { @stage == old @stage }
   }
   // Only time changes the iron, so the next order inherits the cool patch.
-  claim every method except [tick] { @griddle == old @griddle }
+  claim every method except [tick] { @griddle.iron == (old @griddle).iron }
+  claim every method except [tick, set_flame] { @griddle == old @griddle }
+  // The flame stays set between orders.
+  claim every method except [set_flame] { @griddle.flame == (old @griddle).flame }
 
 pub fn Kitchen.new(edit rng: random.Rng) -> Kitchen {
   Kitchen { orders: breakfast(edit rng), griddle: Griddle.new(), ladle: Ladle.new() }
 }
 
-// Returns the position of the order that's being made, or has just been served.
-pub fn Kitchen.turn(self) -> Size {
-  if @stage is :served { @plates.size - 1 } else { @plates.size }
+pub fn Kitchen.rush_hour(take orders: List<Order>) -> Kitchen {
+  require orders.size == customer_count
+
+  Kitchen { orders, queue: Queue.new(), griddle: Griddle.new(), ladle: Ladle.new() }
 }
 
-pub fn Kitchen.order(self) -> Order { @orders[@turn()] }
+// Returns the position of the order that's being made, or has just been served. It's none while a
+// rush's queue is empty.
+pub fn Kitchen.turn(self) -> Size? {
+  if @stage is :served { return @plates[@plates.size - 1].turn }
+  queue = @queue else return @plates.size
+  try queue.chosen
+}
 
-pub fn Kitchen.is_finished(self) -> Bool { @plates.size == order_count }
+pub fn Kitchen.order(self) -> Order? { @orders[try @turn()] }
+
+pub fn Kitchen.is_finished(self) -> Bool {
+  if @queue is some(queue) { queue.is_over() } else { @plates.size == order_count }
+}
+
+pub fn Kitchen.takings(self) -> Int {
+  @plates.sum(plate => if plate.payment is some(paid) { paid.total() } else { 0 })
+}
+
+pub fn Kitchen.choose_next(edit self) {
+  claim @ladle == old @ladle
+
+  if @stage is :waiting and edit @queue is some(queue) { queue.choose_next() }
+}
+
+pub fn Kitchen.set_flame(edit self, flame: Flame) {
+  if @queue is not none and @stage is not :served { @griddle.set_flame(flame) }
+}
 
 pub fn Kitchen.pour(edit self) {
-  if @stage is :waiting { @stage = :cooking(Dosa.pour()) }
+  if @stage is not :waiting or @turn() is none { return }
+  @stage = :cooking(Dosa.pour())
+  if edit @queue is some(queue) { queue.keep_chosen() }
 }
 
 // The pressure can be chosen before the pour, but a spiral always starts from the middle.
@@ -99,6 +170,11 @@ pub fn Kitchen.tick(edit self) {
     }
   }
 
+  // The queue's clock keeps step with the griddle.
+  claim if old @stage is not :served and old @queue is some(before) {
+    @queue?.now == before.now + 1
+  }
+
   match edit @stage {
     :waiting => @griddle.tick_bare()
     :cooking(dosa) => {
@@ -107,8 +183,10 @@ pub fn Kitchen.tick(edit self) {
       dosa.cook(@griddle.iron)
       @griddle.tick_under(dosa.cells)
     }
-    :served => {}
+    :served => return
   }
+
+  if edit @queue is some(queue) { queue.tick() }
 }
 
 // Wet batter and scraps may have come or gone first, but the rest of `layer` stayed as it was.
@@ -128,7 +206,14 @@ pub fn Kitchen.serve(edit self) {
   }
 
   :cooking(dosa) = @stage else return
-  @plates.push(Plate { order: @order(), dosa, measures: Measures.of(dosa.cells) })
+  turn = @turn() else panic("the dosa is for nobody")
+  var plate = Plate { turn, order: @orders[turn], dosa, measures: Measures.of(dosa.cells) }
+  if edit @queue is some(queue) {
+    plate.payment = Payment.of(plate.order.dish.width, plate.stars(), queue.seconds_left(turn))
+    queue.serve_chosen()
+  }
+
+  @plates.push(plate)
   @stage = :served
 }
 

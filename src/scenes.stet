@@ -51,12 +51,13 @@ pub fn browning_color(shade: F32) -> Rgb { color_on(browning_ramp, shade) }
 pub fn drag_color(drag: Size) -> Rgb { color_on(drag_ramp, F32(drag)) }
 
 pub fn griddle(kitchen: Kitchen) -> Picture {
-  width = kitchen.order().dish.width
+  width = kitchen.order()?.dish.width
   drag = if kitchen.stage is :cooking(dosa) { dosa.drag(kitchen.ladle) } else { 0 }
   Picture.of(spot => {
     if not grid.is_on_griddle(spot) { return blank }
+    is_guide = width is some(ordered) and is_on_guide(spot, ordered)
     on_medium = kitchen.griddle.heat_on_medium(spot)
-    iron = iron_pixel(kitchen.griddle.iron[spot], on_medium, is_on_guide(spot, width))
+    iron = iron_pixel(kitchen.griddle.iron[spot], on_medium, is_guide)
     :cooking(dosa) = kitchen.stage else return iron
     with_ladle(with_batter(iron, dosa.cells[spot]), spot, kitchen.ladle, drag)
   })

@@ -298,7 +298,7 @@ fn without_ladle(kitchen: Kitchen) -> Picture {
   :cooking(dosa) = kitchen.stage else panic("it has left the griddle")
   Picture.of(spot => {
     if not grid.is_on_griddle(spot) { return blank }
-    is_guide = is_on_guide(spot, kitchen.order().dish.width)
+    is_guide = is_on_guide(spot, cook.order(kitchen).dish.width)
     with_batter(bare_pixel(kitchen.griddle, spot, is_guide), dosa.cells[spot])
   })
 }

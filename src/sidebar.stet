@@ -6,14 +6,15 @@ import ./grid
 import ./heat
 import ./measure { Measures }
 import ./kitchen { Kitchen, Plate }
-import ./orders { Order }
+import ./orders { Dish, Order }
 import ./styles
 import ./verdict { Fault, max_stars }
 
 pub fn at_griddle(kitchen: Kitchen) {
-  (dish, ladle) = (kitchen.order().dish, kitchen.ladle)
-  ticket(kitchen.order())
-  :cooking(dosa) = kitchen.stage else return briefing(kitchen)
+  order = kitchen.order() else return
+  (dish, ladle) = (order.dish, kitchen.ladle)
+  ticket(order)
+  :cooking(dosa) = kitchen.stage else return briefing(kitchen, dish)
   (measures, drag) = (Measures.of(dosa.cells), dosa.drag(ladle))
   ui.column(() => {
     gauges.pressure(ladle.pressure)
@@ -26,14 +27,11 @@ pub fn at_griddle(kitchen: Kitchen) {
   ui.text(cue.words, style: if cue.is_urgent { styles.alert } else { styles.page })
 }
 
-fn briefing(kitchen: Kitchen) {
+fn briefing(kitchen: Kitchen, dish: Dish) {
   degrees = kitchen.griddle.iron[grid.center] / heat.degree
   ui.column(() => {
     gauges.pressure(kitchen.ladle.pressure)
-    ui.label(
-      "This size wants {kitchen.order().dish.width.pressure.name} pressure.",
-      style: styles.quiet,
-    )
+    ui.label("This size wants {dish.width.pressure.name} pressure.", style: styles.quiet)
   })
 
   ui.column(() => {

@@ -57,10 +57,10 @@ fn page(edit app: App, medium: Medium) {
 
 fn title_bar(kitchen: Kitchen) {
   stars = kitchen.plates.sum(plate => plate.stars())
-  progress = if kitchen.is_finished() {
-    "breakfast is served"
+  progress = if not kitchen.is_finished() and kitchen.turn() is some(turn) {
+    "order {turn + 1} of {order_count}"
   } else {
-    "order {kitchen.turn() + 1} of {order_count}"
+    "breakfast is served"
   }
 
   ui.row(height: :fixed(1), gap: 2, () => {
@@ -93,7 +93,7 @@ fn paused_screen(edit app: App, medium: Medium) {
 }
 
 fn served_screen(edit app: App, medium: Medium) {
-  reviewed_plate(app.kitchen.plates[app.kitchen.turn()], medium)
+  reviewed_plate(app.kitchen.plates[app.kitchen.plates.size - 1], medium)
   key_line(if app.kitchen.is_finished() { "Space see the table" } else { "Space next order" })
   if ui.is_pressed(:char(' ')) { app.go_on() }
 }

@@ -86,7 +86,7 @@ test "a good dosa is shown with its browning, its stars and some praise" {
   player.press("\r")
   screen = player.screen()
   expect screen.contains("★★★") and screen.contains("Tears    none")
-  expect screen.contains(player.app.kitchen.order().dish.crispness.praise)
+  expect screen.contains(cook.order(player.app.kitchen).dish.crispness.praise)
   expect screen.count("=") + screen.count("+") + screen.count("*") > 200
 }
 
@@ -115,7 +115,7 @@ const beats = [9, 6, 24, 8, 4, 10]
 // Cooks the current order and presses Enter. Returns the dosa as it last lay on the griddle.
 fn Player.cook_and_serve(edit self) -> Dosa {
   edit kitchen = @app.kitchen
-  cook.prepare(edit kitchen, kitchen.order().dish, beats[kitchen.turn()])
+  cook.prepare(edit kitchen, cook.order(kitchen).dish, beats[kitchen.plates.size])
   :cooking(made) = copy kitchen.stage else panic("it has left the griddle")
   @press("\r")
   made
