@@ -3,59 +3,110 @@ import extra/term_ui as ui
 import ./coach
 import ./gauges
 import ./grid
+import ./griddle { Flame, Griddle }
 import ./heat
 import ./measure { Measures }
 import ./kitchen { Kitchen, Plate }
 import ./orders { Dish, Order }
+import ./payment { Payment }
+import ./queue { Queue }
 import ./styles
 import ./verdict { Fault, max_stars }
 
 pub fn at_griddle(kitchen: Kitchen) {
-  order = kitchen.order() else return
-  (dish, ladle) = (order.dish, kitchen.ladle)
-  ticket(order)
-  :cooking(dosa) = kitchen.stage else return briefing(kitchen, dish)
-  (measures, drag) = (Measures.of(dosa.cells), dosa.drag(ladle))
-  ui.column(() => {
-    gauges.pressure(ladle.pressure)
-    gauges.drag(drag)
-  })
+  order = kitchen.order()
+  if kitchen.queue is some(queue) {
+    customers(queue, kitchen.orders)
+  } else if order is some(only) {
+    ticket(only)
+  }
 
-  gauges.size(measures, dish.width)
-  gauges.browning(measures, dish.crispness)
-  cue = coach.cue(dish, measures, ladle, drag)
-  ui.text(cue.words, style: if cue.is_urgent { styles.alert } else { styles.page })
+  (:cooking(dosa), some(Order { dish, .. })) = (kitchen.stage, order) else return briefing(kitchen)
+  ladle = kitchen.ladle
+  (measures, drag) = (Measures.of(dosa.cells), dosa.drag(ladle))
+
+  // A queue leaves no room for gaps.
+  ui.column(gap: if kitchen.queue is none { 1 } else { 0 }, () => {
+    ui.column(() => {
+      gauges.pressure(ladle.pressure)
+      gauges.drag(drag)
+    })
+
+    gauges.size(measures, dish.width)
+    gauges.browning(measures, dish.crispness)
+    cue = coach.cue(dish, measures, ladle, drag)
+    ui.text(cue.words, style: if cue.is_urgent { styles.alert } else { styles.page })
+  })
 }
 
-fn briefing(kitchen: Kitchen, dish: Dish) {
-  degrees = kitchen.griddle.iron[grid.center] / heat.degree
-  ui.column(() => {
-    gauges.pressure(kitchen.ladle.pressure)
-    ui.label("This size wants {dish.width.pressure.name} pressure.", style: styles.quiet)
+// There's always room for the longest queue, so that the gauges below it stay still.
+const queue_rows = 2 * 5
+const impatient_seconds = 10
+
+fn customers(queue: Queue, orders: [Order]) {
+  ui.column(height: :fixed(queue_rows), () => {
+    if queue.chosen is none { ui.label("Nobody is waiting.", style: styles.quiet) }
+    for customer in queue.line() {
+      queued_ticket(orders[customer], queue.seconds_left(customer), queue.chosen == customer)
+    }
+  })
+}
+
+fn queued_ticket(order: Order, seconds: Size, is_chosen: Bool) {
+  style = if is_chosen { styles.heading } else { styles.page }
+  ui.row(() => {
+    ui.label(if is_chosen { ">" } else { "" }, style: style, width: :fixed(2))
+    ui.label(title_of(order), style: style, width: :fill)
+    ui.label("{seconds}s", style: if seconds < impatient_seconds { styles.alert } else { style })
   })
 
+  ui.label("  {wish_for(order.dish)}", style: if is_chosen { styles.page } else { styles.quiet })
+}
+
+fn briefing(kitchen: Kitchen) {
   ui.column(() => {
-    ui.label("The middle is at {degrees} °C.")
-    ui.text(
-      if degrees < heat.cool_degrees {
-        "On the cool patch, batter stays wet longer and browns slowly."
-      } else {
-        "On iron this hot, batter sets and browns quickly."
-      },
+    gauges.pressure(kitchen.ladle.pressure)
+    wanted = kitchen.order()?.dish.width.pressure
+    ui.label(
+      if wanted is some(pressure) { "This size wants {pressure.name} pressure." } else { "" },
       style: styles.quiet,
     )
   })
 
+  ui.column(() => {
+    ui.label("The middle is at {kitchen.griddle.iron[grid.center] / heat.degree} °C.")
+    ui.text(heat_hint(kitchen.griddle), style: styles.quiet)
+  })
+
+  if kitchen.order() is none { return }
   ui.text("Pour, and tap → about three times a second to widen the spiral.")
-  ui.text(
-    "Lift the ladle at the ring, before the batter sets and tears. Serve when it has browned."
-  )
+  if kitchen.queue is none {
+    ui.text(
+      "Lift the ladle at the ring, before the batter sets and tears. Serve when it has browned."
+    )
+  }
+}
+
+fn heat_hint(griddle: Griddle) -> Str {
+  middle = griddle.iron[grid.center]
+  cool = heat.cool_degrees * heat.degree
+  if middle > Flame.medium.middle {
+    return "Batter browns fast here, but a wide spiral may tear."
+  }
+
+  if middle >= cool { return "On iron this hot, batter sets and browns quickly." }
+  if griddle.heat_on_medium(grid.center) < cool {
+    "On the cool patch, batter stays wet longer and browns slowly."
+  } else {
+    "On iron this cool, batter stays wet longer and browns slowly."
+  }
 }
 
 pub fn review(plate: Plate) {
   ticket(plate.order)
   ui.label("{stars(plate)}  {plate.points()} points", style: styles.heading)
   score_card(plate)
+  if plate.payment is some(paid) { receipt(paid) }
   worst = verdict.worst_fault(plate.order.dish, plate.measures)
   ui.column(() => {
     remark = if worst is some(fault) and plate.stars() < max_stars {
@@ -98,10 +149,28 @@ fn score_line(plate: Plate, title: Str, reading: Str, faults: [Fault]) {
   })
 }
 
-fn ticket(order: Order) {
-  dish = order.dish
+fn receipt(paid: Payment) {
   ui.column(() => {
-    ui.label("{dish.title} for {order.customer}", style: styles.heading)
-    ui.label("{dish.width.name} ({dish.width.centimeters} cm) and {dish.crispness.name}")
+    for (title, amount) in [("Payment", paid.bill), ("Tip", paid.tip)] {
+      ui.row(() => {
+        ui.label(title, style: styles.quiet, width: :fixed(gauges.title_columns))
+        ui.label(rupees(amount))
+      })
+    }
   })
+}
+
+pub fn rupees(amount: Int) -> Text { amount.with_noun("rupee", "rupees") }
+
+fn ticket(order: Order) {
+  ui.column(() => {
+    ui.label(title_of(order), style: styles.heading)
+    ui.label(wish_for(order.dish))
+  })
+}
+
+fn title_of(order: Order) -> Text { "{order.dish.title} for {order.customer}" }
+
+fn wish_for(dish: Dish) -> Text {
+  "{dish.width.name} ({dish.width.centimeters} cm) and {dish.crispness.name}"
 }

@@ -2,6 +2,7 @@
 import extra/term_ui as ui
 import extra/tui { Key, Style }
 import ./app { App }
+import ./griddle { Flame }
 import ./heat
 import ./kitchen { Kitchen, Plate }
 import ./ladle { Adjustment }
@@ -41,7 +42,7 @@ pub fn show(edit app: App, medium: Medium) {
 
 fn page(edit app: App, medium: Medium) {
   ui.column(height: :fill, padding: (1, 0), style: styles.page, () => {
-    title_bar(app.kitchen)
+    title_bar(app)
     match app.screen {
       :kitchen => match app.kitchen.stage {
         :waiting => waiting_screen(edit app, medium)
@@ -55,7 +56,14 @@ fn page(edit app: App, medium: Medium) {
   })
 }
 
-fn title_bar(kitchen: Kitchen) {
+fn title_bar(app: App) {
+  ui.row(height: :fixed(1), gap: 2, () => {
+    ui.label("One Good Spiral", style: styles.heading)
+    if app.kitchen.queue is none { breakfast_status(app.kitchen) } else { rush_status(app) }
+  })
+}
+
+fn breakfast_status(kitchen: Kitchen) {
   stars = kitchen.plates.sum(plate => plate.stars())
   progress = if not kitchen.is_finished() and kitchen.turn() is some(turn) {
     "order {turn + 1} of {order_count}"
@@ -63,18 +71,30 @@ fn title_bar(kitchen: Kitchen) {
     "breakfast is served"
   }
 
-  ui.row(height: :fixed(1), gap: 2, () => {
-    ui.label("One Good Spiral", style: styles.heading)
-    ui.label(progress, style: styles.quiet)
-    ui.spacer()
-    ui.label("★ {stars} of {order_count * verdict.max_stars}", style: styles.heading)
-    ui.label("score {kitchen.plates.sum(plate => plate.points())}")
-  })
+  ui.label(progress, style: styles.quiet)
+  ui.spacer()
+  ui.label("★ {stars} of {order_count * verdict.max_stars}", style: styles.heading)
+  ui.label("score {kitchen.plates.sum(plate => plate.points())}")
+}
+
+fn rush_status(app: App) {
+  kitchen = app.kitchen
+  ui.label("rush hour", style: styles.quiet)
+  ui.spacer()
+  if kitchen.stage is not :served { ui.label("{kitchen.griddle.flame.name} flame (1 2 3)") }
+  ui.label("takings {sidebar.rupees(kitchen.takings())}", style: styles.heading)
 }
 
 fn waiting_screen(edit app: App, medium: Medium) {
   live_griddle(edit app, medium)
-  key_line("Space pour   ↓ press  ↑ ease   p pause")
+  if app.kitchen.queue is none {
+    key_line("Space pour   ↓ press  ↑ ease   p pause")
+  } else {
+    pouring = if app.kitchen.order() is none { "" } else { "Space pour   Tab choose   " }
+    key_line("{pouring}↓ press  ↑ ease   1 2 3 flame   p pause")
+    if ui.is_pressed(:tab) { app.kitchen.choose_next() }
+  }
+
   if ui.is_pressed(:char(' ')) { app.kitchen.pour() }
 }
 
@@ -153,12 +173,18 @@ const ladle_keys: List<(Key, Char, Adjustment)> = [
   (:up, 'w', :ease_off),
 ]
 
+const flame_keys: List<(Char, Flame)> = [('1', :low), ('2', :medium), ('3', :high)]
+
 fn live_griddle(edit app: App, medium: Medium) {
   griddle(app.kitchen, medium)
   _ = ui.every("tick", heat.tick)  // This runs the view again, which keeps time.
   if is_letter_pressed('p') { app.screen = :paused }
   for (arrow, letter, adjustment) in ladle_keys {
     if ui.is_pressed(arrow) or is_letter_pressed(letter) { app.kitchen.adjust(adjustment) }
+  }
+
+  for (digit, flame) in flame_keys {
+    if ui.is_pressed(:char(digit)) { app.kitchen.set_flame(flame) }
   }
 }
 

@@ -471,3 +471,145 @@ test "a dosa that even taps tore apart is blamed for its tears, and not for its 
   expect review.contains("The chutney's falling through!")
   expect review.contains("Ease off or lift when it drags.")
 }
+
+// Starts a rush in which the customers order these dishes first.
+fn Player.in_rush(first: [Dish] = []) -> Player {
+  var player = Player.new()
+  player.app.kitchen = cook.new_rush(first)
+  player.press("")
+  player
+}
+
+// Lets these ticks pass on the clock, with a frame each second.
+fn Player.wait(edit self, ticks: Int) {
+  for _ in 0..ticks / 25 { @skip(1s) }
+  @skip(heat.tick * (ticks % 25))
+}
+
+fn Player.medium_spiral(edit self) {
+  @press("s ", ticks: 10)
+  for _ in 0..11 { @press(right, ticks: 8) }
+  @wait(30)
+  @press(" ")
+}
+
+// Reads the queue from the screen, as each customer's number from 1 and their seconds. The chosen
+// one has a ">" first.
+fn Player.shown_queue(edit self) -> Text {
+  lines = @screen().lines().map(line => Text(line))
+  var shown = List<Text>()
+  for row, line in lines {
+    for turn, order in @app.kitchen.orders {
+      (dish, width) = (order.dish, order.dish.width)
+      (before, some(after)) = line.cut_text("{dish.title} for {order.customer}") else continue
+      wish = "{width.name} ({width.centimeters} cm) and {dish.crispness.name}"
+      expect lines[row + 1].ends_with(wish)
+      shown.push("{if before.ends_with("> ") { ">" } else { "" }}{turn + 1}:{after.trim()}")
+    }
+  }
+
+  shown.join(" ")
+}
+
+test "the queue is shown in order of arrival, and stands still whenever time does" {
+  var player = Player.in_rush()
+  player.medium = each(Medium.all)
+  expect player.shown_queue() == ">1:40s 2:40s"
+  player.wait(500)
+  player.press("p3\t")
+  player.wait(1500)
+  expect player.shown_queue() == ">1:20s 2:20s 3:30s 4:40s"
+  player.press("p")
+  for (size, ticks) in [((60, 20), 1500), ((80, 24), 499)] {
+    player.session.resize(size)
+    player.press("")
+    player.wait(ticks)
+  }
+
+  expect player.shown_queue() == ">1:0s 2:0s 3:10s 4:20s 5:30s"
+  expect player.screen().contains("medium flame")
+  player.wait(1)
+  expect player.shown_queue() == ">3:10s 4:20s 5:30s 6:40s"
+}
+
+test "Tab moves the choice, the ring and the hint, but not the pressure, and not after the pour" {
+  var player = Player.in_rush([:kal, :paper])
+  small_ring = player.screen().count("'")
+  expect player.screen().contains("This size wants light pressure.")
+  player.press("s\t")
+  screen = player.screen()
+  expect player.shown_queue() == "1:40s >2:40s" and screen.count("'") > small_ring
+  expect screen.contains("This size wants hard pressure.") and screen.contains(" steady")
+  player.press("\t")
+  expect player.shown_queue() == ">1:40s 2:40s" and player.screen().count("'") == small_ring
+  player.press("\t \t")
+  expect player.shown_queue() == "1:40s >2:40s" and player.screen().contains(" 15/37 cm")
+}
+
+test "the score card shows the payment and the tip, and the queue waits while it's on show" {
+  var player = Player.in_rush([:kal, :plain])
+  player.press("\t")
+  player.medium_spiral()
+  player.press("\t")
+  player.wait(240)
+  player.press("\r")
+  player.expect_review(copy player.app.kitchen.plates[0].dosa, turn: 1)
+  card = player.screen()
+  expect card.contains("99 points") and card.contains("takings 75 rupees")
+  expect card.contains("Payment  50 rupees") and card.contains("Tip      25 rupees")
+  player.wait(2000)
+  player.press(" ")
+  expect player.shown_queue() == ">1:25s 3:35s" and player.screen().contains("takings 75 rupees")
+  expect player.app.kitchen.queue is some(queue) and queue.patience_left(0) == 632
+}
+
+test "with nobody there, there's no ring and no pouring, and time runs on" {
+  var player = Player.in_rush()
+  player.press(" \r  \r ")
+  player.wait(249)
+  before = player.screen()
+  expect before.contains("Nobody is waiting.") and before.count("'") == 0
+  player.press(" \t")
+  expect player.screen() == before
+  player.wait(1)
+  player.press(" ")
+  expect player.shown_queue() == ">3:40s" and player.screen().contains("Enter serve")
+}
+
+test "1, 2 and 3 set the flame before and after the pour, and it stays set between orders" {
+  (key, flame, least, most) = each(("3", "high", 304, 307), ("1", "low", 197, 199))
+  var player = Player.in_rush()
+  player.press(key)
+  player.wait(300)
+  expect least <= player.shown_degrees() < most and player.screen().contains("{flame} flame")
+  expect not player.screen().contains("cool patch")
+  player.press(" 2")
+  expect player.screen().contains("medium flame")
+  player.press("{key}\r2 ")
+  expect player.screen().contains("{flame} flame")
+}
+
+test "at breakfast, 1, 2, 3 and Tab do nothing, and there's no money" {
+  var player = Player.new(), control = Player.new()
+  digit = each("1", "2", "3")
+  for keys in ["", " ", "\r", " "] {
+    player.press("{keys}{digit}\t", ticks: 3)
+    control.press(keys, ticks: 3)
+    expect player.screen() == control.screen() and not player.screen().contains("rupee")
+    expect player.app.kitchen.griddle == control.app.kitchen.griddle
+  }
+}
+
+test "the longest queue fits 80 by 24 with any names, before and after the pour" {
+  var player = Player.new(), placed = cook.new_rush().orders
+  dish = each(Dish.all)
+  for edit order in placed { order = orders.Order { customer: "Lakshmi", dish } }
+  player.app.kitchen = Kitchen.rush_hour(placed)
+  cook.wait(edit player.app.kitchen, 750)
+  expect player.screen().contains("widen the spiral.")
+  for (keys, ticks) in [("", 0), ("sss ", 100), ("\r", 0), (" ", 0)] {
+    player.press(keys)
+    player.wait(ticks)
+    expect not player.screen().contains("…")
+  }
+}
