@@ -1,16 +1,18 @@
-// All that the program remembers: the breakfast in progress, and which screen is showing.
+// All that the program remembers: the game in progress, the best rush, and which screen is showing.
 import random
 import ./kitchen { Kitchen }
-import ./orders { order_count }
+import ./orders
 import ./stopwatch { Stopwatch }
 
-// After breakfast, `summary` shows every plate and `close_up` shows the selected one.
+// After a game, `summary` shows every plate and `close_up` shows the selected one.
 pub type Screen = kitchen | paused | summary | close_up
 
 pub type App {
   pub kitchen: Kitchen,
   pub screen: Screen = :kitchen,
   pub readonly selected_plate: Size = 0,
+  // The most that any finished rush has taken.
+  pub readonly best_takings: Int = 0,
   stopwatch: Stopwatch = Stopwatch.new(),
   rng: random.Rng,
 }
@@ -25,16 +27,31 @@ pub fn App.new(seed: Int) -> App {
 // play, so call this again after anything that could change that.
 pub fn App.keep_time(edit self, now: Duration, fits_terminal: Bool) {
   for _ in 0..@stopwatch.read(now) { @kitchen.tick() }
+
+  // If a rush's last customer has left, there's no plate to dismiss.
+  if @screen is :kitchen and @kitchen.stage is :waiting and @kitchen.is_finished() { @show_table() }
   @stopwatch.is_running = fits_terminal and @screen is :kitchen and @kitchen.stage is not :served
 }
 
 // Moves on from the plate that has just been served.
 pub fn App.go_on(edit self) {
-  if @kitchen.is_finished() { @screen = :summary } else { @kitchen.take_next_order() }
+  if @kitchen.is_finished() { @show_table() } else { @kitchen.take_next_order() }
+}
+
+fn App.show_table(edit self) {
+  @screen = :summary
+  @best_takings = max(@best_takings, @kitchen.takings())
 }
 
 pub fn App.move_selection(edit self, places: Int) {
-  @selected_plate = (@selected_plate + places).floor_mod(order_count)
+  @selected_plate = (@selected_plate + places).floor_mod(@kitchen.orders.size)
 }
 
-pub fn App.start_over(edit self) { self = App.new(@rng.below(Int.max_value())) }
+pub fn App.start_over(edit self) {
+  self = App { ..App.new(@rng.below(Int.max_value())), best_takings: @best_takings }
+}
+
+pub fn App.start_rush(edit self) {
+  @start_over()
+  @kitchen = Kitchen.rush_hour(orders.rush_hour(edit @rng))
+}

@@ -121,6 +121,10 @@ pub fn Kitchen.is_finished(self) -> Bool {
   if @queue is some(queue) { queue.is_over() } else { @plates.size == order_count }
 }
 
+pub fn Kitchen.plate_for(self, turn: Size) -> read Plate? {
+  @plates.first_where(plate => plate.turn == turn)
+}
+
 pub fn Kitchen.takings(self) -> Int {
   @plates.sum(plate => if plate.payment is some(paid) { paid.total() } else { 0 })
 }

@@ -17,6 +17,7 @@ pub table Ink    | symbol: Char | color_number: u8 {
   cool_iron      | '.'          | 24
   guide          | '\''         | 242
   leaf           | ' '          | 22
+  empty_leaf     | ':'          | 22
   ladle          | '@'          | 67
   dragging_ladle | '!'          | 196
   lifted_ladle   | '^'          | 171

@@ -67,6 +67,14 @@ pub fn plate(cells: [Cell]) -> Picture {
   Picture.of(spot => with_batter(leaf_pixel(spot), cells[spot]))
 }
 
+// In symbols a leaf is blank, so one with no dosa on it needs an ink of its own.
+pub fn empty_leaf() -> Picture {
+  Picture.of(spot => {
+    pixel = leaf_pixel(spot)
+    if pixel.ink is :leaf { Pixel { ..pixel, ink: :empty_leaf } } else { pixel }
+  })
+}
+
 // The guide is a ring just outside the size that was ordered.
 fn is_on_guide(spot: Spot, width: Width) -> Bool {
   (4 * grid.distance_squared(spot)).isqrt() - width.centimeters is 0 | 1

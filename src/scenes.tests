@@ -30,6 +30,12 @@ test "a plate shows each cell's browning and marks" {
   expect symbols(plate(cells)).trim() == "Oo-=+*# ,x"
 }
 
+test "an empty leaf shows in every medium" {
+  medium = each(Medium.all)
+  expect tiles.of_picture(empty_leaf(), (14, 7), medium)
+    != tiles.of_picture(Picture.of(_ => blank), (14, 7), medium)
+}
+
 test "a browner cell is drawn darker" {
   shade = each(0..100)
   expect browning_color(F32(shade + 1)).g < browning_color(F32(shade)).g
@@ -131,7 +137,7 @@ test "a scar is drawn at its own spot, and nowhere else" (index: u16) {
 }
 
 // The table's pictures are the smallest, and grow with the terminal.
-type PictureColumns = Int where 18 <= it <= 100
+type PictureColumns = Int where 14 <= it <= 100
 
 test "every mark of a tear shows where it is, at any size and in any medium" (
   index: u16,

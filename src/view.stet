@@ -79,20 +79,28 @@ fn breakfast_status(kitchen: Kitchen) {
 
 fn rush_status(app: App) {
   kitchen = app.kitchen
-  ui.label("rush hour", style: styles.quiet)
+  is_over = app.screen is :summary | :close_up
+  ui.label(if is_over { "the rush is over" } else { "rush hour" }, style: styles.quiet)
   ui.spacer()
-  if kitchen.stage is not :served { ui.label("{kitchen.griddle.flame.name} flame (1 2 3)") }
+  if not is_over and kitchen.stage is not :served {
+    ui.label("{kitchen.griddle.flame.name} flame (1 2 3)")
+  }
+
   ui.label("takings {sidebar.rupees(kitchen.takings())}", style: styles.heading)
+  if is_over { ui.label("best {sidebar.rupees(app.best_takings)}") }
 }
 
 fn waiting_screen(edit app: App, medium: Medium) {
   live_griddle(edit app, medium)
-  if app.kitchen.queue is none {
-    key_line("Space pour   ↓ press  ↑ ease   p pause")
-  } else {
+  if app.kitchen.queue is not none {
     pouring = if app.kitchen.order() is none { "" } else { "Space pour   Tab choose   " }
     key_line("{pouring}↓ press  ↑ ease   1 2 3 flame   p pause")
     if ui.is_pressed(:tab) { app.kitchen.choose_next() }
+  } else if app.kitchen.plates.is_empty() {
+    key_line("Space pour   ↓ press  ↑ ease   p pause   r rush hour")
+    if is_letter_pressed('r') { app.start_rush() }
+  } else {
+    key_line("Space pour   ↓ press  ↑ ease   p pause")
   }
 
   if ui.is_pressed(:char(' ')) { app.kitchen.pour() }
@@ -118,19 +126,26 @@ fn served_screen(edit app: App, medium: Medium) {
   if ui.is_pressed(:char(' ')) { app.go_on() }
 }
 
-const plates_per_row = 3
-const plate_rows = order_count / plates_per_row
-const caption_rows = 2
+const plate_rows = 2
+
+// The columns that a row of plates leaves for the gaps between them.
+const table_margin = 6
+
+// Each place is at least as wide as the longest name of a dish.
+const caption_columns = 15
 
 fn summary_screen(edit app: App, medium: Medium) {
+  count = app.kitchen.orders.size
+  per_row = count / plate_rows
+  caption_rows = if app.kitchen.queue is none { 2 } else { 3 }
   ui.with_size((columns, rows) => {
-    height = max(min(columns / plates_per_row / 2 - 1, rows / plate_rows - caption_rows), 0)
+    height = max(min((columns - table_margin) / per_row / 2, rows / plate_rows - caption_rows), 0)
     ui.spacer()
-    for first in 0..order_count by plates_per_row {
+    for first in [0, per_row] {
       ui.row(height: :fixed(height + caption_rows), () => {
-        for turn in first..first + plates_per_row {
+        for turn in first..first + per_row {
           ui.spacer()
-          small_plate(app.kitchen.plates[turn], turn == app.selected_plate, height, medium)
+          place(app.kitchen, turn, turn == app.selected_plate, height, medium)
         }
 
         ui.spacer()
@@ -140,24 +155,44 @@ fn summary_screen(edit app: App, medium: Medium) {
     ui.spacer()
   })
 
-  key_line("← → choose   Enter look closer   n new breakfast")
+  key_line("← → choose   Enter look closer   n new breakfast   r rush hour")
   if ui.is_pressed(:left) or is_letter_pressed('a') { app.move_selection(-1) }
   if ui.is_pressed(:right) or is_letter_pressed('d') { app.move_selection(1) }
-  if ui.is_pressed(:enter) { app.screen = :close_up }
+  if app.kitchen.plate_for(app.selected_plate) is not none and ui.is_pressed(:enter) {
+    app.screen = :close_up
+  }
+
   if is_letter_pressed('n') { app.start_over() }
+  if is_letter_pressed('r') { app.start_rush() }
 }
 
-fn small_plate(plate: Plate, is_selected: Bool, rows: Size, medium: Medium) {
+// One customer's place at the table, which has an empty leaf if they left.
+fn place(kitchen: Kitchen, turn: Size, is_selected: Bool, rows: Size, medium: Medium) {
+  served = kitchen.plate_for(turn)
   title_style = Style { ..styles.page, reverse: is_selected }
-  ui.column(width: :fixed(2 * rows), () => {
-    ui.canvas((edit frame) => scenes.plate(plate.dosa.cells).draw(edit frame, medium))
-    ui.label(plate.order.dish.title, style: title_style, align: :center)
+  ui.column(width: :fixed(max(2 * rows, caption_columns)), () => {
+    ui.row(height: :fixed(rows), () => ui.canvas(width: :fixed(2 * rows), (edit frame) => {
+      leaf = if served is some(plate) {
+        scenes.plate(plate.dosa.cells)
+      } else {
+        scenes.empty_leaf()
+      }
+
+      leaf.draw(edit frame, medium)
+    }))
+
+    ui.label(kitchen.orders[turn].dish.title, style: title_style, align: :center)
+    plate = served else return ui.label("left", style: styles.alert, align: :center)
     ui.label("{sidebar.stars(plate)} {plate.points()}", style: styles.heading, align: :center)
+    paid = plate.payment else return
+    amount = if paid.tip > 0 { "{paid.bill} + {paid.tip} tip" } else { sidebar.rupees(paid.bill) }
+    ui.label(amount, align: :center)
   })
 }
 
 fn close_up_screen(edit app: App, medium: Medium) {
-  reviewed_plate(app.kitchen.plates[app.selected_plate], medium)
+  plate = app.kitchen.plate_for(app.selected_plate) else panic("the leaf is empty")
+  reviewed_plate(plate, medium)
   key_line("Space back to the table")
   if ui.is_pressed(:char(' ')) or ui.is_pressed(:escape) { app.screen = :summary }
 }

@@ -1,6 +1,7 @@
 // A Session runs the view with no terminal.
 import ./cook
 import ./dosa { Dosa }
+import ./griddle { Griddle }
 import ./measure { Measures }
 import ./orders { Dish }
 import ./tiles
@@ -475,6 +476,7 @@ test "a dosa that even taps tore apart is blamed for its tears, and not for its 
 // Starts a rush in which the customers order these dishes first.
 fn Player.in_rush(first: [Dish] = []) -> Player {
   var player = Player.new()
+  player.press("r")
   player.app.kitchen = cook.new_rush(first)
   player.press("")
   player
@@ -611,5 +613,129 @@ test "the longest queue fits 80 by 24 with any names, before and after the pour"
     player.press(keys)
     player.wait(ticks)
     expect not player.screen().contains("…")
+  }
+}
+
+test "r starts a rush before a breakfast's first pour, and from either table, on fresh iron" {
+  var player = Player.new()
+  player.press(each(Text(""), " \r ".repeat(6), Text("r1")), ticks: 5)
+  if player.app.kitchen.queue is not none { player.wait(3000) }
+  earlier = copy player.app.kitchen.orders
+  expect player.screen().contains("r rush hour")
+  player.press(each("r", "R"))
+  expect player.shown_queue() == ">1:40s 2:40s" and player.app.kitchen.orders != earlier
+  expect player.app.kitchen.griddle == Griddle.new()
+  expect player.screen().contains("medium flame") and player.screen().contains("takings 0 rupees")
+}
+
+test "r does nothing after a breakfast's first pour, in a pause or during a rush" {
+  var player = Player.new()
+  player.press(each(" ", " \r", " \r ", "p", "r", "r ", "r \r"))
+  before = player.screen()
+  player.press("r")
+  expect player.screen() == before and not before.contains("r rush hour")
+}
+
+const rush_table_size = (14, 7)
+
+// Returns the three lines under each place at a rush's table, after checking its picture.
+fn Player.captions(edit self) -> List<List<Text>> {
+  screen = tiles.of_frame(@frame())
+  var captions = List<List<Text>>(), last = (0, 0)
+  for turn in 0..10 {
+    made = @app.kitchen.plates.first_where(plate => plate.order == @app.kitchen.orders[turn])
+    leaf = if made is some(plate) { scenes.plate(plate.dosa.cells) } else { scenes.empty_leaf() }
+    title = @app.kitchen.orders[turn].dish.title
+    corners = tiles.places(screen, tiles.of_picture(leaf, rush_table_size, @medium))
+      .filter(((column, row)) => row + 10 <= 24 and column + 15 <= 80)
+      .filter(((column, row)) => tiles.words(screen[row + 7][column..][..15]) == title)
+    (column, row) = corners.last() else panic("there's no picture above {title}")
+    expect (row, column) > last
+    last = (row, column)
+    captions.push(screen[row + 7..][..3].map(line => tiles.words(line[column..][..15])))
+  }
+
+  captions
+}
+
+test "a rush in which nothing is pressed ends by itself, with ten empty leaves" {
+  var player = Player.in_rush()
+  player.medium = each(Medium.all)
+  player.wait(2999)
+  expect player.shown_queue() == ">10:0s"
+  player.wait(1)
+  screen = player.screen()
+  expect screen.contains("takings 0 rupees  best 0 rupees") and not screen.contains("…")
+  expect player.captions().all(caption => caption[1] == "left")
+  player.press("\r")
+  expect player.screen() == screen
+  player.press("n")
+  expect player.screen().contains("order 1 of 6") and not player.screen().contains("rupee")
+}
+
+test "a rush's table is in order of arrival, and each dosa can be looked at again" {
+  var player = Player.in_rush([:kal, :plain])
+  player.press("\t")
+  player.medium_spiral()
+  player.wait(240)
+  player.press("\r  \r ")
+  player.wait(3000)
+  for medium in Medium.all {
+    player.medium = medium
+    expect player.captions()[..3] == [
+      ["Kal dosa", "☆☆☆ 0", "0 rupees"],
+      ["Plain dosa", "★★★ 99", "50 + 25 tip"],
+      ["Benne dosa", "left", ""],
+    ]
+  }
+
+  plates = copy player.app.kitchen.plates
+  player.press("\r")
+  player.expect_review(plates[1].dosa, turn: 0)
+  player.press(" {left.repeat(9)}\r")
+  player.expect_review(plates[0].dosa, turn: 1)
+  expect player.screen().contains("Tip      25 rupees")
+}
+
+test "the table waits for the last plate, and shows the best rush even after a breakfast" {
+  var player = Player.in_rush()
+  cook.work_the_rush(edit player.app.kitchen, usual: :high, wide: :medium)
+  player.wait(100)
+  expect player.screen().contains("Space see the table")
+  player.press(" ")
+  expect player.screen().contains("takings 770 rupees  best 770 rupees")
+  expect player.captions().all(caption => caption[1].starts_with("★★★"))
+
+  player.press("n" + " \r ".repeat(6) + "r")
+  player.app.kitchen = cook.new_rush()
+  cook.work_the_rush(edit player.app.kitchen, usual: :medium, wide: :medium)
+  player.press(" ")
+  expect player.screen().contains("takings 399 rupees  best 770 rupees")
+}
+
+test "whatever is typed in a rush, no text is cut off at 80 by 24" (
+  medium: Medium,
+  choices: [(u8, u8); 12],
+) {
+  var player = Player.in_rush()
+  player.medium = medium
+  for (choice, ticks) in choices {
+    events = player.session.active_events()
+    player.session.send_event(events[choice % events.size])
+    expect not player.screen().contains("…")
+    if player.app.screen is :kitchen { cook.wait(edit player.app.kitchen, ticks) }
+    expect not player.screen().contains("…")
+  }
+}
+
+test "every screen of a rush can be drawn in color at any size" {
+  var player = Player.in_rush()
+  player.press(each(Text(""), " ", " \r", " \r  \r "))
+  if each(true, false) { cook.wait(edit player.app.kitchen, 3000) }
+  player.medium = :true_color
+  for size in [(0, 0), (1, 1), (80, 24), (81, 25), (80, 200), (500, 24), (300, 90)] {
+    player.session.resize(size)
+    expect player.screen().contains("▀") == (size.0 >= 80)
+    if size.0 >= 80 { expect not player.screen().contains("…") }
   }
 }

@@ -38,6 +38,13 @@ fn main() {
   wait_for(terminal, edit screen, "0 points")
   terminal.add("{"  \r".repeat(5)} ".bytes)
   wait_for(terminal, edit screen, "new breakfast")
+
+  // In a rush, the clock runs the queue.
+  terminal.add("R3\t".bytes)
+  wait_for(terminal, edit screen, "high flame")
+  wait_for(terminal, edit screen, "38s")
+  terminal.add(" \r".bytes)
+  wait_for(terminal, edit screen, "Payment  0 rupees")
   terminal.add("q".bytes)
 
   // Read to the end, since it can't end while the terminal's buffer is full.
