@@ -10,7 +10,6 @@ pub type Medium = true_color | numbered_colors | symbols
 // 256, since the nearest ones turn both the leaf and the cool patch gray.
 pub table Ink    | symbol: Char | color_number: u8 {
   backdrop       | ' '          | 233
-  blazing_iron   | '~'          | 124
   glowing_iron   | '~'          | 88
   hot_iron       | ' '          | 52
   warm_iron      | ' '          | 236

@@ -101,8 +101,7 @@ fn iron_pixel(iron: Heat, on_medium: Int, is_guide: Bool) -> Pixel {
   ink: Ink = match degrees {
     0..=219 => :warm_iron
     220..=230 => :hot_iron
-    231..=289 => :glowing_iron
-    else => :blazing_iron
+    else => :glowing_iron
   }
 
   Pixel { color, ink }

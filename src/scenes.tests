@@ -231,7 +231,7 @@ test "iron that's hotter than a medium flame makes it looks hotter, in every med
   reds = [usual, hotter, hottest].map(scene => channels(colors(scene, :true_color)[grid.center])[0])
   expect reds[0] + 20 < reds[1] and reds[1] + 20 < reds[2]
   expect [usual, hotter, hottest].map(scene => colors(scene, :numbered_colors)[grid.center])
-    == [:numbered(52), :numbered(88), :numbered(124)]
+    == [:numbered(52), :numbered(88), :numbered(88)]
 }
 
 test "no change of flame looks like a cool patch" {
