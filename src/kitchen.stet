@@ -64,10 +64,7 @@ pub type Kitchen {
     }
   }
   // A dosa on the griddle is always for a customer who's staying for it.
-  claim if @queue is some(queue) {
-    (@stage is :cooking(_))
-      == (queue.chosen is some(chosen) and queue.standings[chosen] is :staying)
-  }
+  claim if @queue is some(queue) { (@stage is :cooking(_)) == queue.is_chosen_staying() }
   // The queue only moves forward, and only time moves its clock.
   claim every method {
     if old @queue is some(before) {
@@ -118,6 +115,14 @@ pub fn Kitchen.turn(self) -> Size? {
 pub fn Kitchen.order(self) -> Order? { @orders[try @turn()] }
 
 pub fn Kitchen.is_finished(self) -> Bool {
+  // A rush ends just when everyone has either had a plate or left, and nobody has done both.
+  claim if @queue is some(queue) {
+    result == every customer: Customer {
+      @plates.count(plate => plate.turn == customer)
+        == if queue.standings[customer] is :left { 0 } else { 1 }
+    }
+  }
+
   if @queue is some(queue) { queue.is_over() } else { @plates.size == order_count }
 }
 
@@ -136,10 +141,16 @@ pub fn Kitchen.choose_next(edit self) {
 }
 
 pub fn Kitchen.set_flame(edit self, flame: Flame) {
+  claim @ladle == old @ladle
+
   if @queue is not none and @stage is not :served { @griddle.set_flame(flame) }
 }
 
 pub fn Kitchen.pour(edit self) {
+  // It's for whoever is chosen, and is refused only if nobody is there.
+  claim @turn() == (old self).turn()
+  claim if old @stage is :waiting { (@stage is :cooking(_)) == (@turn() is not none) }
+
   if @stage is not :waiting or @turn() is none { return }
   @stage = :cooking(Dosa.pour())
   if edit @queue is some(queue) { queue.keep_chosen() }
@@ -162,6 +173,12 @@ pub fn Kitchen.tick(edit self) {
       layer = if is_torn { Cell { was_torn: true } } else { before.cells[spot] }
       has_cooked_from(after.cells[spot], layer, (old @griddle).iron[spot])
     }
+  }
+
+  // The flame has no part in that, and nor has the queue.
+  claim if old @stage is :cooking(before) {
+    @stage is :cooking(after)
+      and after.cells == cells_after_a_tick(before, old @ladle, (old @griddle).iron)
   }
 
   // The iron answers to what's on it, and ends up cooler under any batter than it would have bare.
@@ -193,6 +210,15 @@ pub fn Kitchen.tick(edit self) {
   if edit @queue is some(queue) { queue.tick() }
 }
 
+spec fn cells_after_a_tick(before: Dosa, held: Ladle, iron: [Heat]) -> [Cell] {
+  if iron.size != grid.spot_count { return [] }
+  var dosa = before, ladle = held
+  dosa.sweep(edit ladle)
+  dosa.settle()
+  dosa.cook(iron)
+  dosa.cells
+}
+
 // Wet batter and scraps may have come or gone first, but the rest of `layer` stayed as it was.
 spec fn has_cooked_from(cell: Cell, layer: Cell, iron: Heat) -> Bool {
   wet = cell.depth() - layer.set
@@ -207,6 +233,16 @@ pub fn Kitchen.serve(edit self) {
     @plates.size == old @plates.size + 1 and @plates[old @plates.size].dosa == made
   } else {
     self == old self
+  }
+
+  // In a rush it goes to the chosen customer, and the takings rise by just what they pay for it.
+  claim if old @stage is :cooking(_) and old @queue is some(before) {
+    plate = @plates[old @plates.size]
+    before.chosen is some(chosen)
+      and plate.turn == chosen
+      and plate.payment is some(paid)
+      and paid == Payment.of(plate.order.dish.width, plate.stars(), before.seconds_left(chosen))
+      and @takings() == (old self).takings() + paid.bill + paid.tip
   }
 
   :cooking(dosa) = @stage else return

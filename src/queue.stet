@@ -79,6 +79,10 @@ pub fn Queue.line(self) -> List<Customer> {
   line
 }
 
+pub spec fn Queue.is_chosen_staying(self) -> Bool {
+  @chosen is some(chosen) and @standings[chosen] is :staying
+}
+
 pub fn Queue.is_over(self) -> Bool { @standings.all(standing => standing is :served | :left) }
 
 pub fn Queue.patience_left(self, customer: Customer) -> Size {
@@ -91,6 +95,12 @@ pub fn Queue.seconds_left(self, customer: Customer) -> Size {
 
 pub fn Queue.tick(edit self) {
   claim @now == old @now + 1
+
+  // Time alone serves nobody, and keeps nobody.
+  claim @is_chosen_staying() == (old self).is_chosen_staying()
+  claim every customer: Customer {
+    (@standings[customer] is :served) == ((old @standings)[customer] is :served)
+  }
 
   @now += 1
   for customer in 0..customer_count {
