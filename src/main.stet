@@ -12,7 +12,7 @@ import ./picture { Medium }
 import ./relay
 import ./view
 
-// Spread six dosas for breakfast, each in one spiral. The keys are shown on the screen.
+// Spread dosas for breakfast or a rush hour, each in one spiral. The keys are shown on the screen.
 data Options is cli.Cli {}
 
 // How long the program has to finish after a signal such as SIGTERM.
