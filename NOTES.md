@@ -1,7 +1,7 @@
 # Notes
 
 ## Open questions
-None.
+- Should a customer whose dosa I've binned leave when their seconds run out? The bin's ticket puts me "back to before the pour", with everyone's seconds counting down, but it doesn't lift rule 12. So they stay until they're served, and lose only their tip. That means that I can keep any customer by pouring and binning, and that the rush doesn't end until I've served them. If they should leave, rule 12 has to change.
 
 ## Rules that must always hold
 1. Spreading never makes or loses batter. It moves in whole units, and stays on the griddle.
@@ -17,6 +17,8 @@ None.
 11. Every customer in a rush is served once or leaves, never both, and my takings are exactly what those I served have paid.
 12. Nobody leaves before their 40 seconds are up, or after I've poured for them.
 13. The flame changes a dosa only through the iron under it, and a higher flame never leaves bare iron cooler.
+14. A binned dosa is never served, judged or paid for, and none of its batter ends up in the next one.
+15. Binning never skips an order, or changes a plate that I've served.
 
 ## Other rules
 - Every dosa is one ladleful, so a larger one has to be thinner.
@@ -34,8 +36,11 @@ None.
 - Tears cost half a point for each cm², rounded up. From 5 cm² on, they cost at least 11.
 - The remark and the advice are for the costliest fault. If that's roundness, and there are 5 cm² of tears or more, they're for the tears. A tie goes to the first of size, roundness, evenness, tears, browning, raw and burnt.
 - At breakfast, the sizes come in the order medium, small, large, medium, large, giant. In either game, the dishes and customers are drawn at random, with no repeats.
-- After each plate, the ladle starts in the middle, at light pressure. Only its pressure can be changed before the pour, and that stays as it is when another customer is chosen, by Tab or because one left.
-- A dosa can be served at any time after the pour, and never leaves the griddle by itself.
+- After each plate, the ladle starts in the middle, at light pressure. After a bin it starts there too, lowered, at the pressure that I had. Only its pressure can be changed before the pour, and that stays as it is when another customer is chosen, by Tab or because one left.
+- A dosa can be served or binned at any time after the pour, unless time stands still. It never leaves the griddle by itself.
+- A binned dosa leaves its cool patch, like any other (rule 5). Binning costs no points or money, and the table counts only that game's bin.
+- After a bin in a rush, Tab works again. Everyone I've poured for keeps their place in the queue until they're served, chosen or not, and their seconds stop at 0.
+- With more than five in the queue, each takes one line, and only the chosen one's size and crispness are spelled out.
 - Time stands still while a plate is on show, during a pause, and while the terminal is too small. It's never made up afterward. Arrivals and patience stand still with it, and the flame and the chosen customer can't be changed.
 - On a slow terminal no key is lost, and keys act when they arrive, in the order pressed.
 - If the program itself is held up for more than a second, at most one second passes in the game.
