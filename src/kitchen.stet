@@ -64,7 +64,13 @@ pub type Kitchen {
     }
   }
   // A dosa on the griddle is always for a customer who's staying for it.
-  claim if @queue is some(queue) { (@stage is :cooking(_)) == queue.is_chosen_staying() }
+  claim if @queue is some(queue) and @stage is :cooking(_) { queue.is_chosen_staying() }
+  // Only a pour makes a customer stay.
+  claim every method except [pour] {
+    every customer: Customer {
+      if @is_staying(customer) { (old self).is_staying(customer) }
+    }
+  }
   // The queue only moves forward, and only time moves its clock.
   claim every method {
     if old @queue is some(before) {
@@ -80,9 +86,10 @@ pub type Kitchen {
   claim every method {
     @orders == old @orders and (old @plates).is_prefix_of(@plates)
   }
-  // Only serving adds a plate, or takes a dosa off the griddle.
+  // Only serving adds a plate, or takes a dosa off the griddle. Until then it's for the same order.
   claim every method except [serve] {
-    @plates == old @plates and if old @stage is :cooking(_) { @stage is :cooking(_) }
+    @plates == old @plates
+      and if old @stage is :cooking(_) { @stage is :cooking(_) and @turn() == (old self).turn() }
   }
   // Only time changes a dosa that's on the griddle, so no key can repair or replace it.
   claim every method except [tick, serve] {
@@ -93,6 +100,10 @@ pub type Kitchen {
   claim every method except [tick, set_flame] { @griddle == old @griddle }
   // The flame stays set between orders.
   claim every method except [set_flame] { @griddle.flame == (old @griddle).flame }
+
+spec fn Kitchen.is_staying(self, customer: Customer) -> Bool {
+  @queue is some(queue) and queue.standings[customer] is :staying
+}
 
 pub fn Kitchen.new(edit rng: random.Rng) -> Kitchen {
   Kitchen { orders: breakfast(edit rng), griddle: Griddle.new(), ladle: Ladle.new() }
@@ -150,6 +161,12 @@ pub fn Kitchen.pour(edit self) {
   // It's for whoever is chosen, and is refused only if nobody is there.
   claim @turn() == (old self).turn()
   claim if old @stage is :waiting { (@stage is :cooking(_)) == (@turn() is not none) }
+
+  // It keeps nobody else.
+  claim every customer: Customer {
+    @is_staying(customer)
+      == ((old self).is_staying(customer) or (@stage is :cooking(_) and @queue?.chosen == customer))
+  }
 
   if @stage is not :waiting or @turn() is none { return }
   @stage = :cooking(Dosa.pour())

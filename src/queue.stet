@@ -12,7 +12,7 @@ const patience = 40 * ticks_per_second
 // The first two are there at the start.
 fn arrival(customer: Customer) -> Size { max(customer - 1, 0) * arrival_gap }
 
-// A customer is `staying` once their dosa has been poured.
+// A customer is `staying` once a dosa has been poured for them, whatever becomes of that one.
 pub type Standing = coming | waiting | staying | served | left
 
 pub type Queue {
@@ -27,8 +27,7 @@ pub type Queue {
     match @standings[customer] {
       :coming => waited < 0
       :waiting => 0 <= waited < 40 * ticks_per_second
-      :staying => waited >= 0 and @chosen == customer
-      :served => waited >= 0
+      :staying | :served => waited >= 0
       :left => waited >= 40 * ticks_per_second
     }
   }
@@ -57,7 +56,7 @@ pub spec fn Queue.follows(self, before: Queue) -> Bool {
 fn is_there(standing: Standing) -> Bool { standing is :waiting | :staying }
 
 fn longest_waiting(standings: [Standing; customer_count]) -> Customer? {
-  Customer.of(try standings.find(:waiting))
+  Customer.of(try standings.find_where(standing => is_there(standing)))
 }
 
 pub fn Queue.new() -> Queue {
@@ -97,10 +96,13 @@ pub fn Queue.tick(edit self) {
   claim @now == old @now + 1
 
   // Time alone serves nobody, and keeps nobody.
-  claim @is_chosen_staying() == (old self).is_chosen_staying()
   claim every customer: Customer {
-    (@standings[customer] is :served) == ((old @standings)[customer] is :served)
+    if @standings[customer] is :staying | :served or (old @standings)[customer] is :staying {
+      @standings[customer] == (old @standings)[customer]
+    }
   }
+
+  claim if (old self).is_chosen_staying() { @chosen == old @chosen }
 
   @now += 1
   for customer in 0..customer_count {
@@ -114,15 +116,14 @@ pub fn Queue.tick(edit self) {
   }
 }
 
-// Chooses the next in line, wrapping round. After the pour, it does nothing.
+// Chooses the next in line, wrapping round.
 pub fn Queue.choose_next(edit self) {
   chosen = @chosen else return
-  if @standings[chosen] is :staying { return }
   line = @line()
   @chosen = line.first_where(customer => customer > chosen) else line[0]
 }
 
-// The chosen customer's dosa has been poured, so they stay until it's served.
+// A dosa has been poured for the chosen customer, so they stay until they're served.
 pub fn Queue.keep_chosen(edit self) {
   if @chosen is some(chosen) { @standings[chosen] = :staying }
 }
