@@ -38,6 +38,8 @@ pub type Kitchen {
   pub readonly queue: Queue? = none,
   // These are in the order in which they were served.
   pub readonly plates: List<Plate> = [],
+  // How many dosas have been scraped into the bin.
+  pub readonly binned: Size = 0,
   pub readonly stage: Stage = :waiting,
   pub readonly griddle: Griddle,
   pub readonly ladle: Ladle,
@@ -86,13 +88,14 @@ pub type Kitchen {
   claim every method {
     @orders == old @orders and (old @plates).is_prefix_of(@plates)
   }
-  // Only serving adds a plate, or takes a dosa off the griddle. Until then it's for the same order.
-  claim every method except [serve] {
-    @plates == old @plates
-      and if old @stage is :cooking(_) { @stage is :cooking(_) and @turn() == (old self).turn() }
+  // Only serving adds a plate.
+  claim every method except [serve] { @plates == old @plates }
+  // A dosa stays on the griddle, for the same order, until it's served or binned.
+  claim every method except [serve, bin] {
+    if old @stage is :cooking(_) { @stage is :cooking(_) and @turn() == (old self).turn() }
   }
-  // Only time changes a dosa that's on the griddle, so no key can repair or replace it.
-  claim every method except [tick, serve] {
+  // Only time changes a dosa that's on the griddle, so no key can repair or replace it there.
+  claim every method except [tick, serve, bin] {
     if old @stage is :cooking(_) { @stage == old @stage }
   }
   // Only time changes the iron, so the next order inherits the cool patch.
@@ -272,6 +275,14 @@ pub fn Kitchen.serve(edit self) {
 
   @plates.push(plate)
   @stage = :served
+}
+
+// Scrapes the dosa off. Its cool patch stays, and so does the customer that it was poured for.
+pub fn Kitchen.bin(edit self) {
+  if @stage is not :cooking(_) { return }
+  @stage = :waiting
+  @ladle = Ladle.new(@ladle.pressure)
+  @binned += 1
 }
 
 pub fn Kitchen.take_next_order(edit self) {

@@ -51,7 +51,7 @@ test "breakfast ends after six plates, however often each is served" {
   expect kitchen.is_finished() and kitchen.plates.map(plate => plate.order) == kitchen.orders
 }
 
-type Move = pour | adjust(Adjustment) | wait(Ticks) | serve | take_next_order
+type Move = pour | adjust(Adjustment) | wait(Ticks) | serve | bin | take_next_order
 type Ticks = Int where 0 <= it <= 40
 
 test "every plate holds one ladleful, whatever the cook does" (moves: List<Move>) {
@@ -62,6 +62,7 @@ test "every plate holds one ladleful, whatever the cook does" (moves: List<Move>
       :adjust(adjustment) => kitchen.adjust(adjustment)
       :wait(ticks) => wait(edit kitchen, ticks)
       :serve => kitchen.serve()
+      :bin => kitchen.bin()
       :take_next_order => kitchen.take_next_order()
     }
   }
@@ -225,4 +226,31 @@ test "a dosa that's poured on the last one's patch lags behind one on fresh iron
 fn pour_and_lift(edit kitchen: Kitchen) {
   kitchen.pour()
   kitchen.adjust(:lift_or_lower)
+}
+
+test "a binned dosa leaves its cool patch and the pressure, and nothing else" {
+  var kitchen = new_kitchen()
+  cook.prepare(edit kitchen, :masala, beat: 24)
+  expect kitchen.torn_spots().size > 0
+  cooled = kitchen.griddle
+  kitchen.bin()
+  expect kitchen.griddle == cooled and cooled.iron[grid.center] < 200 * heat.degree
+  expect kitchen.stage is :waiting and kitchen.turn() == 0 and kitchen.plates.is_empty()
+  expect kitchen.ladle == Ladle.new(Dish.masala.width.pressure) and kitchen.binned == 1
+  kitchen.pour()
+  expect kitchen.dosa().cells == Dosa.pour().cells
+}
+
+test "there's nothing to bin before the pour, after a bin or once the dosa is served" {
+  var kitchen = new_kitchen()
+  kitchen.adjust(:press_harder)
+  if each(true, false) {
+    cook.spiral(edit kitchen, :small)
+    if each(true, false) { kitchen.serve() } else { kitchen.bin() }
+  }
+
+  before = kitchen
+  kitchen.bin()
+  expect kitchen.binned == before.binned and kitchen.ladle == before.ladle
+  expect kitchen.turn() == before.turn() and kitchen.plates.size == before.plates.size
 }

@@ -53,7 +53,7 @@ pub data Contact {
   safe_depth: Size,
 }
 
-pub fn Ladle.new() -> Ladle { Ladle {} }
+pub fn Ladle.new(pressure: Pressure = :light) -> Ladle { Ladle { pressure } }
 
 pub fn Ladle.adjust(edit self, adjustment: Adjustment) {
   match adjustment {

@@ -118,3 +118,41 @@ test "with the flame turned down for each wide spiral, all ten give three stars"
   kitchen = worked_rush(usual: :high, wide: :medium)
   expect kitchen.plates.count(plate => plate.stars() == 3) == 10 and kitchen.takings() == 770
 }
+
+test "a customer whose dosa was binned never leaves, chosen or not, but loses their tip" {
+  var kitchen = new_rush([:plain])
+  kitchen.pour()
+  kitchen.bin()
+  if each(true, false) { kitchen.choose_next() }
+  wait(edit kitchen, 4000)
+  expect queue_in(kitchen).line() == [0] and kitchen.turn() == 0 and not kitchen.is_finished()
+  spiral_and_lift(edit kitchen)
+  expect serve_after(edit kitchen, 240).payment == Payment { bill: 50 } and kitchen.is_finished()
+}
+
+test "a dosa can be binned after its customer's time is up, and someone else served first" {
+  var kitchen = new_rush()
+  kitchen.pour()
+  wait(edit kitchen, 1100)
+  kitchen.bin()
+  kitchen.tick()
+  expect kitchen.turn() == 0
+  kitchen.choose_next()
+  kitchen.pour()
+  expect serve_after(edit kitchen, 0).turn == 2
+  kitchen.take_next_order()
+  expect kitchen.turn() == 0 and queue_in(kitchen).line() == [0, 3, 4, 5]
+}
+
+test "a dosa for someone whose first was binned can't be passed to another customer" {
+  var kitchen = new_rush()
+  for _ in 0..2 {
+    kitchen.pour()
+    kitchen.bin()
+    kitchen.choose_next()
+  }
+
+  kitchen.pour()
+  kitchen.choose_next()
+  expect serve_after(edit kitchen, 0).turn == 0
+}
