@@ -9,18 +9,24 @@ import ./measure { Measures }
 import ./kitchen { Kitchen, Plate }
 import ./orders { Dish, Order }
 import ./payment { Payment }
-import ./queue { Queue }
+import ./queue { Queue, customer_count }
 import ./styles
 import ./verdict { Fault, max_stars }
 
 pub fn at_griddle(kitchen: Kitchen) {
-  order = kitchen.order()
   if kitchen.queue is some(queue) {
-    customers(queue, kitchen.orders)
-  } else if order is some(only) {
-    ticket(only)
+    ui.column(() => {
+      customers(queue, kitchen.orders)
+      ui.column(gap: 1, () => guidance(kitchen))
+    })
+  } else {
+    if kitchen.order() is some(only) { ticket(only) }
+    guidance(kitchen)
   }
+}
 
+fn guidance(kitchen: Kitchen) {
+  order = kitchen.order()
   (:cooking(dosa), some(Order { dish, .. })) = (kitchen.stage, order) else return briefing(kitchen)
   ladle = kitchen.ladle
   (measures, drag) = (Measures.of(dosa.cells), dosa.drag(ladle))
@@ -39,15 +45,19 @@ pub fn at_griddle(kitchen: Kitchen) {
   })
 }
 
-// There's always room for the longest queue, so that the gauges below it stay still.
-const queue_rows = 2 * 5
+// There's always room for the longest queue, so that the gauges below it stay still. That's a row
+// for each customer, and a second for the chosen one. A short queue has two rows for everyone.
+const queue_rows = customer_count + 1
 const impatient_seconds = 10
 
 fn customers(queue: Queue, orders: [Order]) {
   ui.column(height: :fixed(queue_rows), () => {
     if queue.chosen is none { ui.label("Nobody is waiting.", style: styles.quiet) }
-    for customer in queue.line() {
-      queued_ticket(orders[customer], queue.seconds_left(customer), queue.chosen == customer)
+    line = queue.line()
+    for customer in line {
+      (order, is_chosen) = (orders[customer], queue.chosen == customer)
+      queued_ticket(order, queue.seconds_left(customer), is_chosen)
+      if is_chosen or 2 * line.size <= queue_rows { queued_wish(order.dish, is_chosen) }
     }
   })
 }
@@ -59,8 +69,10 @@ fn queued_ticket(order: Order, seconds: Size, is_chosen: Bool) {
     ui.label(title_of(order), style: style, width: :fill)
     ui.label("{seconds}s", style: if seconds < impatient_seconds { styles.alert } else { style })
   })
+}
 
-  ui.label("  {wish_for(order.dish)}", style: if is_chosen { styles.page } else { styles.quiet })
+fn queued_wish(dish: Dish, is_chosen: Bool) {
+  ui.label("  {wish_for(dish)}", style: if is_chosen { styles.page } else { styles.quiet })
 }
 
 fn briefing(kitchen: Kitchen) {

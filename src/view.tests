@@ -496,8 +496,8 @@ fn Player.medium_spiral(edit self) {
 }
 
 // Reads the queue from the screen, as each customer's number from 1 and their seconds. The chosen
-// one has a ">" first.
-fn Player.shown_queue(edit self) -> Text {
+// one has a ">" first. In a crowd, only that one's wish is spelled out.
+fn Player.shown_queue(edit self, is_crowded: Bool = false) -> Text {
   lines = @screen().lines().map(line => Text(line))
   var shown = List<Text>()
   for row, line in lines {
@@ -505,8 +505,9 @@ fn Player.shown_queue(edit self) -> Text {
       (dish, width) = (order.dish, order.dish.width)
       (before, some(after)) = line.cut_text("{dish.title} for {order.customer}") else continue
       wish = "{width.name} ({width.centimeters} cm) and {dish.crispness.name}"
-      expect lines[row + 1].ends_with(wish)
-      shown.push("{if before.ends_with("> ") { ">" } else { "" }}{turn + 1}:{after.trim()}")
+      is_chosen = before.ends_with("> ")
+      expect lines[row + 1].ends_with(wish) == (is_chosen or not is_crowded)
+      shown.push("{if is_chosen { ">" } else { "" }}{turn + 1}:{after.trim()}")
     }
   }
 
@@ -602,7 +603,7 @@ test "at breakfast, 1, 2, 3 and Tab do nothing, and there's no money" {
   }
 }
 
-test "the longest queue fits 80 by 24 with any names, before and after the pour" {
+test "a queue of five fits 80 by 24 with any names, before and after the pour" {
   var player = Player.new(), placed = cook.new_rush().orders
   dish = each(Dish.all)
   for edit order in placed { order = orders.Order { customer: "Lakshmi", dish } }
@@ -614,6 +615,43 @@ test "the longest queue fits 80 by 24 with any names, before and after the pour"
     player.wait(ticks)
     expect not player.screen().contains("…")
   }
+}
+
+// Keeps the first customers by pouring for each as they come, and binning it.
+fn Player.keep_customers(edit self, count: Size) {
+  edit kitchen = @app.kitchen
+  for customer in 0..count {
+    if customer >= 2 { cook.wait(edit kitchen, 250) }
+    while kitchen.turn() != customer { kitchen.choose_next() }
+    kitchen.pour()
+    kitchen.bin()
+  }
+}
+
+test "a sixth customer makes the queue a line each, until someone is served" {
+  var player = Player.in_rush()
+  player.keep_customers(6)
+  expect player.shown_queue(is_crowded: true) == "1:0s 2:0s 3:10s 4:20s 5:30s >6:40s"
+  player.press(" \r ")
+  expect player.shown_queue() == ">1:0s 2:0s 3:10s 4:20s 5:30s"
+}
+
+test "a queue of all ten fits 80 by 24, whoever is chosen, before and after the pour" {
+  var player = Player.in_rush()
+  player.medium = each(Medium.all)
+  player.keep_customers(10)
+  everyone = "1:0s 2:0s 3:0s 4:0s 5:0s 6:0s 7:10s 8:20s 9:30s 10:40s"
+  for chosen in 1..=10 {
+    player.press("\t")
+    shown = player.shown_queue(is_crowded: true)
+    expect shown.replace(">", "") == everyone and shown.contains(">{chosen}:")
+    expect player.screen().contains("widen the spiral.") and not player.screen().contains("…")
+  }
+
+  player.press("sss ")
+  player.wait(100)
+  expect player.shown_queue(is_crowded: true).ends_with("6:0s 7:6s 8:16s 9:26s >10:36s")
+  expect player.screen().contains("or lift.") and not player.screen().contains("…")
 }
 
 test "r starts a rush before a breakfast's first pour, and from either table, on fresh iron" {
