@@ -109,9 +109,10 @@ fn waiting_screen(edit app: App, medium: Medium) {
 fn cooking_screen(edit app: App, medium: Medium) {
   live_griddle(edit app, medium)
   space = if app.kitchen.ladle.is_lifted { "lower" } else { "lift" }
-  key_line("→ out  ← in  ↓ press  ↑ ease  Space {space}   Enter serve   p pause")
+  key_line("→ out  ← in  ↓ press  ↑ ease  Space {space}  Enter serve  b bin  p pause", gap: 2)
   if ui.is_pressed(:char(' ')) { app.kitchen.adjust(:lift_or_lower) }
   if ui.is_pressed(:enter) { app.kitchen.serve() }
+  if is_letter_pressed('b') { app.kitchen.bin() }
 }
 
 fn paused_screen(edit app: App, medium: Medium) {
@@ -245,8 +246,8 @@ fn picture_beside(paint: fn() -> Picture, medium: Medium, text: fn()) {
   })
 }
 
-fn key_line(keys: Str) {
-  ui.label("{keys}   q quit", style: styles.quiet, align: :center)
+fn key_line(keys: Str, gap: Size = 3) {
+  ui.label("{keys}{" ".repeat(gap)}q quit", style: styles.quiet, align: :center)
 }
 
 // A letter works with Caps Lock on, too.

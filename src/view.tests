@@ -489,7 +489,12 @@ fn Player.wait(edit self, ticks: Int) {
 }
 
 fn Player.medium_spiral(edit self) {
-  @press("s ", ticks: 10)
+  @press("s")
+  @spiral()
+}
+
+fn Player.spiral(edit self) {
+  @press(" ", ticks: 10)
   for _ in 0..11 { @press(right, ticks: 8) }
   @wait(30)
   @press(" ")
@@ -668,7 +673,7 @@ test "r starts a rush before a breakfast's first pour, and from either table, on
 
 test "r does nothing after a breakfast's first pour, in a pause or during a rush" {
   var player = Player.new()
-  player.press(each(" ", " \r", " \r ", "p", "r", "r ", "r \r"))
+  player.press(each(" ", " \r", " \r ", "p", "r", "r ", "r \r", " b ", " \r  b", "r b"))
   before = player.screen()
   player.press("r")
   expect player.screen() == before and not before.contains("r rush hour")
@@ -776,4 +781,77 @@ test "every screen of a rush can be drawn in color at any size" {
     expect player.screen().contains("▀") == (size.0 >= 80)
     if size.0 >= 80 { expect not player.screen().contains("…") }
   }
+}
+
+test "while I cook, the screen names b along with the other keys" {
+  var player = Player.new()
+  player.press(each("", "r"))
+  expect not player.screen().contains("b bin")
+  for space in ["lift", "lower"] {
+    player.press(" ")
+    expect player.screen().lines()[23].trim()
+      == "→ out  ← in  ↓ press  ↑ ease  Space {space}  Enter serve  b bin  p pause  q quit"
+  }
+}
+
+fn Player.spiral_and_serve(edit self) {
+  @spiral()
+  @wait(240)
+  @press("\r")
+}
+
+test "after a bin, the same order gets the dosa that it would have had anyway" {
+  var player = Player.new(), control = Player.new()
+  player.press("s b")
+  control.press("s")
+  screen = player.screen()
+  expect screen.contains("order 1 of 6") and screen.contains("score 0")
+  expect screen == control.screen()
+  player.spiral_and_serve()
+  control.spiral_and_serve()
+  plate = player.app.kitchen.plates[0]
+  expect plate.measures is Measures { diameter: 27, shade: 51, .. }
+  expect plate.dosa.cells == control.app.kitchen.plates[0].dosa.cells
+}
+
+// Returns the symbols in the griddle's picture.
+fn Player.griddle_symbols(edit self) -> Text {
+  tiles.of_frame(@frame())[1..23].map(row => tiles.words(row[..45])).join("")
+}
+
+test "B bins a torn dosa, lifted or lowered, and the next starts afresh at the same pressure" {
+  var player = Player.new()
+  player.press("sss {right.repeat(3)}")
+  player.wait(150)
+  if each(true, false) { player.press(" ") }
+  :cooking(torn) = copy player.app.kitchen.stage else panic("it has left the griddle")
+  expect Measures.of(torn.cells).torn_spots == 48 and player.griddle_symbols().contains("x")
+  player.press("B")
+  expect Set.of(player.griddle_symbols().char_list()) == Set.of([' ', '.', '\''])
+  expect player.screen().contains("Pressure ███████████████ hard")
+  player.press(" ")
+  ladle = player.app.kitchen.ladle
+  expect ladle.position() == (0.0, 0.0) and not ladle.is_lifted and ladle.pressure == :hard
+  player.press("\r")
+  plate = player.app.kitchen.plates[0]
+  expect plate.turn == 0
+    and plate.measures is Measures { diameter: 15, raw: 100, torn_spots: 0, .. }
+}
+
+test "the pressure can be changed after a bin, but the reach can't" {
+  var player = Player.new()
+  player.press("ss {right}bw{right} ", ticks: 10)
+  expect player.app.kitchen.ladle.pressure == :steady and player.app.kitchen.ladle.reach_cm() == 0.0
+}
+
+test "a bin in a rush keeps the queue, the choice, the flame and the takings" {
+  var player = Player.in_rush()
+  player.press("3 ")
+  player.wait(100)
+  player.press("b")
+  expect player.shown_queue() == ">1:36s 2:36s"
+  expect player.screen().contains("high flame") and player.screen().contains("takings 0 rupees")
+  player.wait(25)
+  player.press("\t")
+  expect player.shown_queue() == "1:35s >2:35s"
 }

@@ -31,6 +31,12 @@ fn main() {
   terminal.add(" ".bytes)
   wait_for(terminal, edit screen, "Enter serve")
 
+  // A binned dosa makes way for another.
+  terminal.add("b".bytes)
+  wait_for(terminal, edit screen, "Space pour")
+  terminal.add(" ".bytes)
+  wait_for(terminal, edit screen, "Enter serve")
+
   // With the ladle lifted, only the game's own clock can start the browning.
   terminal.add(" ".bytes)
   wait_for(terminal, edit screen, "Browning █")
