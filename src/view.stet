@@ -156,6 +156,7 @@ fn summary_screen(edit app: App, medium: Medium) {
     ui.spacer()
   })
 
+  if app.kitchen.binned > 0 { ui.label("{app.kitchen.binned} in the bin", align: :center) }
   key_line("← → choose   Enter look closer   n new breakfast   r rush hour")
   if ui.is_pressed(:left) or is_letter_pressed('a') { app.move_selection(-1) }
   if ui.is_pressed(:right) or is_letter_pressed('d') { app.move_selection(1) }

@@ -855,3 +855,70 @@ test "a bin in a rush keeps the queue, the choice, the flame and the takings" {
   player.press("\t")
   expect player.shown_queue() == "1:35s >2:35s"
 }
+
+test "b does nothing before the pour, in a pause, on a small terminal or with a plate on show" {
+  var player = Player.new()
+  for (before, after) in [("s", ""), (" p", "p"), ("\r", " ")] {
+    player.press(before)
+    screen = player.screen()
+    player.press("bB")
+    expect player.screen() == screen
+    player.press(after)
+  }
+
+  player.press(" ")
+  cooking = player.screen()
+  for (size, keys) in [((79, 24), "bB"), ((80, 24), "")] {
+    player.session.resize(size)
+    player.press(keys)
+  }
+
+  expect player.screen() == cooking
+  player.press("\r " + " \r ".repeat(4) + "b")
+  expect player.screen().contains("new breakfast") and not player.screen().contains("bin")
+}
+
+test "a rush pays for the dosa after a bin as usual, and its table counts the bin" {
+  var player = Player.in_rush([:kal, :plain])
+  player.press("\ts b")
+  player.spiral_and_serve()
+  card = player.screen()
+  expect card.contains("99 points")
+  expect card.contains("Payment  50 rupees") and card.contains("Tip      25 rupees")
+  player.press(" ")
+  player.wait(3000)
+  for medium in Medium.all {
+    player.medium = medium
+    (screen, captions) = (player.screen(), player.captions())
+    expect captions[1] == ["Plain dosa", "★★★ 99", "50 + 25 tip"]
+    expect captions.count(caption => caption[1] == "left") == 9
+    expect screen.contains("takings 75 rupees") and screen.contains(" 1 in the bin")
+    expect not screen.contains("…")
+  }
+}
+
+// At breakfast, the line about the bin takes a row from each plate.
+const table_size_with_bin = (16, 8)
+
+test "a breakfast's table counts that game's bin, and no other's" {
+  var player = Player.new()
+  player.press(" b b" + " \r ".repeat(5) + " bb \r ")
+  screen = player.screen()
+  expect screen.contains(" 3 in the bin")
+    and screen.count("☆☆☆ 0") == 6
+    and not screen.contains("…")
+  for order in player.app.kitchen.orders { expect screen.contains(order.dish.title) }
+  expect player.places_of(Dosa.pour(), table_size_with_bin).size == 6
+  player.press("n" + " \r ".repeat(6))
+  expect player.screen().contains("new breakfast") and not player.screen().contains("bin")
+}
+
+test "r works again after a bin, and the rush starts with an empty bin" {
+  var player = Player.new()
+  player.press(" b")
+  expect player.screen().contains("r rush hour")
+  player.press("r")
+  expect player.shown_queue() == ">1:40s 2:40s"
+  player.wait(3000)
+  expect player.screen().contains("the rush is over") and not player.screen().contains("bin")
+}
