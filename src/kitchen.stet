@@ -98,6 +98,11 @@ pub type Kitchen {
   claim every method except [tick, serve, bin] {
     if old @stage is :cooking(_) { @stage == old @stage }
   }
+  // Only a pour puts a dosa on the griddle, so one that's been binned never comes back.
+  claim every method except [pour] {
+    if @stage is :cooking(_) { old @stage is :cooking(_) }
+  }
+  claim every method except [bin] { @binned == old @binned }
   // Only time changes the iron, so the next order inherits the cool patch.
   claim every method except [tick] { @griddle.iron == (old @griddle).iron }
   claim every method except [tick, set_flame] { @griddle == old @griddle }
@@ -164,6 +169,11 @@ pub fn Kitchen.pour(edit self) {
   // It's for whoever is chosen, and is refused only if nobody is there.
   claim @turn() == (old self).turn()
   claim if old @stage is :waiting { (@stage is :cooking(_)) == (@turn() is not none) }
+
+  // It's a fresh ladleful, with nothing from any earlier dosa, and never replaces one.
+  claim if @stage is :cooking(poured) {
+    if old @stage is :cooking(before) { poured == before } else { poured == Dosa.pour() }
+  }
 
   // It keeps nobody else.
   claim every customer: Customer {
@@ -279,6 +289,18 @@ pub fn Kitchen.serve(edit self) {
 
 // Scrapes the dosa off. Its cool patch stays, and so does the customer that it was poured for.
 pub fn Kitchen.bin(edit self) {
+  claim if old @stage is :cooking(_) {
+    @stage is :waiting
+      and @binned == old @binned + 1
+      and @ladle.pressure == (old @ladle).pressure
+      and not @ladle.is_lifted
+  } else {
+    self == old self
+  }
+
+  // It costs no order, customer, time or money.
+  claim @turn() == (old self).turn() and @queue == old @queue and @takings() == (old self).takings()
+
   if @stage is not :cooking(_) { return }
   @stage = :waiting
   @ladle = Ladle.new(@ladle.pressure)
