@@ -671,7 +671,7 @@ test "r starts a rush before a breakfast's first pour, and from either table, on
   expect player.screen().contains("medium flame") and player.screen().contains("takings 0 rupees")
 }
 
-test "r does nothing after a breakfast's first pour, in a pause or during a rush" {
+test "r does nothing once a dosa is cooking or served, in a pause or during a rush" {
   var player = Player.new()
   player.press(each(" ", " \r", " \r ", "p", "r", "r ", "r \r", " b ", " \r  b", "r b"))
   before = player.screen()
