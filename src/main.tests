@@ -94,7 +94,10 @@ fn play_and_serve(time: Duration, bytes_per_second: Int) -> tui.Frame {
   // This leaves time for the terminal to take two more frames.
   Stdin.after(time + 1s * 70_000 / bytes_per_second, "q")
   with Stdout = SlowLine { bytes_per_second } { expect main() == 0 }
+  last_frame()
+}
 
+fn last_frame() -> tui.Frame {
   var pane = tui.Pane.new(80, 24, 0)
   (before_leaving, _) = Stdout.out.cut_bytes("\x1b[?1049l")
   _ = pane.push(before_leaving)
@@ -191,6 +194,11 @@ fn count_out_moves(moves: Moves) -> Kitchen {
   kitchen
 }
 
+fn shows_dosa(screen: tui.Frame, kitchen: Kitchen) -> Bool {
+  wanted = tiles.of_picture(scenes.plate(kitchen.plates[0].dosa.cells), (43, 22), :true_color)
+  tiles.places(tiles.of_frame(screen), wanted).size == 1
+}
+
 // From 1 KB a second, which is a frame in half a minute, to 2 MB.
 type Doublings = Int where 0 <= it <= 11
 
@@ -201,7 +209,69 @@ test "on any terminal, the dosa is exactly the one that its keys and the clock m
   run_as_written()
   set_time_limit(120s)
   sim.set_max_delay(0s)
-  screen = tiles.of_frame(play_and_serve(type_moves(moves), 1000 << doublings))
-  wanted = scenes.plate(count_out_moves(moves).plates[0].dosa.cells)
-  expect tiles.places(screen, tiles.of_picture(wanted, (43, 22), :true_color)).size == 1
+  expect shows_dosa(play_and_serve(type_moves(moves), 1000 << doublings), count_out_moves(moves))
+}
+
+// Plays until Ctrl-C at this time, and returns what the terminal shows then.
+fn screen_at(time: Duration) -> Text {
+  run_as_written()
+  sim.set_max_delay(0s)
+  Stdin.after(time, "\x03")
+  expect main() == 130
+  last_frame().text()
+}
+
+test "a ↓ that stalls presses harder, and doesn't bin the dosa" {
+  (front, rest) = each(("\x1b", "[B"), ("\x1b[", "B"), ("\x1b", "OB"))
+  gap = each(80ms, 300ms, 1.5s)
+  Stdin.after(0s, " ")
+  Stdin.after(100ms, front)
+  Stdin.after(100ms + gap, rest)
+  screen = screen_at(200ms + gap)
+  expect screen.contains("Enter serve") and screen.contains("· steady")
+}
+
+test "an arrow that stalls acts as its last part arrives, and the game keeps time meanwhile" {
+  run_as_written()
+  set_time_limit(120s)
+  sim.set_max_delay(0s)
+  (letter, adjustment) = each(("A", Adjustment.ease_off), ("C", :widen), ("D", :narrow))
+  (front, middle) = each(("\x1b", "["), ("\x1b[", ""), ("\x1b", "O"))
+  Stdin.after(heat.tick / 2, "ss dd")
+  arrival = heat.tick / 2 + heat.tick * 40
+  Stdin.after(arrival - each(80ms, 300ms, 1.5s), front)
+  Stdin.after(arrival, middle + letter)
+  screen = play_and_serve(arrival + heat.tick * 10, bytes_per_second: 1_000_000)
+
+  var kitchen = cook.new_kitchen()
+  kitchen.pour()
+  for first in [Adjustment.press_harder, :press_harder, :widen, :widen] { kitchen.adjust(first) }
+  cook.wait(edit kitchen, 40)
+  kitchen.adjust(adjustment)
+  cook.wait(edit kitchen, 10)
+  kitchen.serve()
+  expect shows_dosa(screen, kitchen)
+}
+
+test "in a rush, a Ctrl-↓ that stalls does nothing" {
+  Stdin.after(0s, "r ")
+  Stdin.after(100ms, "\x1b")
+  Stdin.after(180ms, "[1;5B")
+  screen = screen_at(300ms)
+  expect screen.contains("Enter serve") and screen.contains("· light")
+  expect screen.contains("medium flame")
+}
+
+test "b still bins after Esc alone" {
+  Stdin.after(0s, "r ")
+  Stdin.after(100ms, "\x1b")
+  Stdin.after(400ms, "b")
+  expect screen_at(500ms).contains("Space pour")
+}
+
+test "Esc leaves a closer look at once, even if more follows" {
+  Stdin.after(0s, " \r ".repeat(6) + "\r")
+  Stdin.after(100ms, "\x1b")
+  if each(true, false) { Stdin.after(180ms, each("[", "[B", "x")) }
+  expect screen_at(200ms).contains("Enter look closer") and Stdout.out.contains("back to the table")
 }
