@@ -19,6 +19,7 @@
 13. The flame changes a dosa only through the iron under it, and a higher flame never leaves bare iron cooler.
 14. A binned dosa is never served, judged or paid for, and none of its batter ends up in the next one.
 15. Binning never skips an order, or changes a plate that I've served.
+16. Only `b` bins a dosa. An arrow that stalls for up to 2 seconds never acts as a letter.
 
 ## Other rules
 - Every dosa is one ladleful, so a larger one has to be thinner.
@@ -43,6 +44,8 @@
 - With more than five in the queue, each takes one line, and only the chosen one's size and crispness are spelled out.
 - Time stands still while a plate is on show, during a pause, and while the terminal is too small. It's never made up afterward. Arrivals and patience stand still with it, and the flame and the chosen customer can't be changed.
 - On a slow terminal no key is lost, and keys act when they arrive, in the order pressed.
+- A key that arrives in parts acts when its last part does. If its Esc has left a closer look by then, it acts on the table.
+- Esc and then `[` or `O`, typed by hand within 2 seconds, can't be told from a stalled arrow. So the key that I press in the next 2 seconds is taken for the rest of it.
 - If the program itself is held up for more than a second, at most one second passes in the game.
 - A new breakfast or rush starts on a fully heated griddle, at medium flame.
 - At the start of a rush, after serving, or when the chosen customer leaves, whoever has waited longest is chosen. With nobody there, there's no ring, I can't pour, and time runs on.

@@ -238,17 +238,19 @@ test "an arrow that stalls acts as its last part arrives, and the game keeps tim
   (letter, adjustment) = each(("A", Adjustment.ease_off), ("C", :widen), ("D", :narrow))
   (front, middle) = each(("\x1b", "["), ("\x1b[", ""), ("\x1b", "O"))
   Stdin.after(heat.tick / 2, "ss dd")
-  arrival = heat.tick / 2 + heat.tick * 40
-  Stdin.after(arrival - each(80ms, 300ms, 1.5s), front)
+  gap = each(80ms, 300ms, 1.5s)
+  ticks = gap / heat.tick + 1
+  arrival = heat.tick / 2 + heat.tick * ticks
+  Stdin.after(arrival - gap, front)
   Stdin.after(arrival, middle + letter)
-  screen = play_and_serve(arrival + heat.tick * 10, bytes_per_second: 1_000_000)
+  screen = play_and_serve(arrival + heat.tick * 3, bytes_per_second: 1_000_000)
 
   var kitchen = cook.new_kitchen()
   kitchen.pour()
   for first in [Adjustment.press_harder, :press_harder, :widen, :widen] { kitchen.adjust(first) }
-  cook.wait(edit kitchen, 40)
+  cook.wait(edit kitchen, ticks)
   kitchen.adjust(adjustment)
-  cook.wait(edit kitchen, 10)
+  cook.wait(edit kitchen, 3)
   kitchen.serve()
   expect shows_dosa(screen, kitchen)
 }

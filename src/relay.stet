@@ -2,11 +2,14 @@
 //
 // term_ui waits for the terminal to take each frame, and reads no keys meanwhile. So it draws on a
 // screen in memory instead, and another task sends the newest frame whenever the terminal is ready.
+// Keys come in by way of a Keyboard, which puts together those that arrive in parts.
 import screen_io { ScreenIo }
 import tasks
 import extra/term_ui as ui
 import extra/tui { Display, Pane }
+import ./keyboard { Keyboard }
 
+shared port Inbox = Keyboard { receive, read }
 shared port Outbox = UnsentScreen { put, next_update, leave }
 
 type UnsentScreen {
@@ -48,7 +51,17 @@ fn UnsentScreen.leave(edit self) -> Text {
 type Relay {}
 
 Relay is ScreenIo {
-  forward size, palette, is_full_screen, hold, release, read, wait_for_resize
+  forward size, palette, is_full_screen, hold, release, wait_for_resize
+
+  fn read(self, max_bytes: Size) -> ScreenIo.read {
+    loop {
+      if Inbox.read(max_bytes) is some(bytes) { return :bytes(bytes) }
+      match ScreenIo.read(max_bytes) {
+        :bytes(bytes) => Inbox.receive(bytes, Clock.monotonic())
+        other => return other
+      }
+    }
+  }
 
   fn draw(self, text: Str) -> ScreenIo.draw {
     Outbox.put(text, ScreenIo.size())
@@ -74,7 +87,7 @@ pub fn run<S: Copy + Owned>(
 ) -> ui.Ending {
   changes = tasks.Notify.new()
   modes = tui.Modes { mouse: true, palette: ScreenIo.palette() }
-  with Outbox = UnsentScreen { sent: Display.new(modes), changes } {
+  with Inbox = Keyboard.new(), Outbox = UnsentScreen { sent: Display.new(modes), changes } {
     ending = tasks.cancel_when(
       () => with ScreenIo = Relay {} { ui.run(edit state, view) },
       () => {

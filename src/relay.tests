@@ -88,3 +88,11 @@ test "however the connection stalls, each key acts once, as it does when whole" 
   while parser.next() is some(event) { whole.push(event) }
   expect keys_received() == whole.filter(event => counts(event))
 }
+
+test "after a longer stall, or after Esc and another key, a letter is a letter again" {
+  (front, gap, middle) = each(("\x1b[", 2.5s, ""), ("\x1b", 2.5s, "["), ("\x1b", 80ms, "x["))
+  Stdin.after(0s, front)
+  Stdin.after(gap, middle + "b")
+  Stdin.after(3s, "\x03")
+  expect keys_received() == (middle + "b").char_list().map(c => Event.key(:char(c), :plain))
+}
