@@ -157,3 +157,17 @@ fn next_tearing_tick(take kitchen: Kitchen) -> Int? {
 
   none
 }
+
+test "on a medium flame, the ladle is never red in a good spiral" {
+  (dish, presses, taps) = each((Dish.kal, 0, 9), (:plain, 1, 11), (:masala, 2, 13))
+  var kitchen = cook.new_rush([dish])
+  for _ in 0..presses { kitchen.adjust(:press_harder) }
+  kitchen.pour()
+  for tick in 0..10 + 8 * taps + 30 {
+    if 10 <= tick < 10 + 8 * taps and (tick - 10) % 8 == 0 { kitchen.adjust(:widen) }
+    kitchen.tick()
+    expect not is_red(kitchen) and cue_in(kitchen) is some(:widen | :lift)
+  }
+}
+
+fn is_red(kitchen: Kitchen) -> Bool { dosa_in(kitchen).drag(kitchen.ladle) >= risky_drag }

@@ -922,3 +922,26 @@ test "r works again after a bin, and the rush starts with an empty bin" {
   player.wait(3000)
   expect player.screen().contains("the rush is over") and not player.screen().contains("bin")
 }
+
+fn Player.torn_spots(self) -> Int {
+  :cooking(dosa) = @app.kitchen.stage else panic("it has left the griddle")
+  Measures.of(dosa.cells).torn_spots
+}
+
+test "on hot iron, the ladle is red for half a second before it tears" {
+  (keys, taps, tearing_tick) = each(("sss ", 0, 48), ("2ss ", 4, 55))
+  var player = Player.in_rush()
+  player.press("3")
+  player.wait(900)
+  player.press(keys, ticks: 11)
+  for _ in 0..taps { player.press(right, ticks: 5) }
+  player.wait(tearing_tick - 14 - 11 - 5 * taps)
+  for _ in 0..13 {
+    player.wait(1)
+    expect player.griddle_symbols().contains("!") and player.screen().contains("It's dragging!")
+    expect player.torn_spots() == 0
+  }
+
+  player.wait(1)
+  expect player.torn_spots() > 0
+}
