@@ -1,5 +1,6 @@
 import ./cook { good_beat, new_kitchen, wait }
 import ./dosa { Dosa }
+import ./griddle { Flame }
 import ./kitchen { Kitchen }
 import ./ladle { Adjustment }
 
@@ -171,3 +172,45 @@ test "on a medium flame, the ladle is never red in a good spiral" {
 }
 
 fn is_red(kitchen: Kitchen) -> Bool { dosa_in(kitchen).drag(kitchen.ladle) >= risky_drag }
+
+// The flame is set to each of these in turn, for so many ticks.
+type Warming = List<(Flame, u8)> where it.size <= 3
+
+// The flame is set to each of these at that tick after the last tap.
+type Turns = List<(Flame, Tick)> where it.size <= 8
+type Tick = Int where 0 <= it < 150
+
+test "whatever the flame does, a ladle that's left alone is red for the half second before it tears" (
+  is_hot: Bool,
+  warming: Warming,
+  presses: Presses,
+  delay: Delay,
+  beat: Beat,
+  taps: Taps,
+  turns: Turns,
+) {
+  var kitchen = cook.new_rush()
+  kitchen.set_flame(:high)
+  if is_hot { wait(edit kitchen, 900) }
+  for (flame, ticks) in warming {
+    kitchen.set_flame(flame)
+    wait(edit kitchen, ticks)
+  }
+
+  for _ in 0..presses { kitchen.adjust(:press_harder) }
+  kitchen.pour()
+  wait(edit kitchen, delay)
+  for tap in 0..taps {
+    if tap > 0 { wait(edit kitchen, beat) }
+    kitchen.adjust(:widen)
+  }
+
+  var reds = List<Bool>()
+  for tick in 0..150 {
+    if turns.first_where(turn => turn.1 == tick) is some((flame, _)) { kitchen.set_flame(flame) }
+    reds.push(is_red(kitchen))
+    before = torn_spots(kitchen)
+    kitchen.tick()
+    if torn_spots(kitchen) > before { expect not reds.last_items(13).has(false) }
+  }
+}
