@@ -20,6 +20,7 @@
 14. A binned dosa is never served, judged or paid for, and none of its batter ends up in the next one.
 15. Binning never skips an order, or changes a plate that I've served.
 16. Only `b` bins a dosa. An arrow that stalls for up to 2 seconds never acts as a letter.
+17. If I press nothing, the ladle is red for half a second before it starts to tear, at any flame.
 
 ## Other rules
 - Every dosa is one ladleful, so a larger one has to be thinner.
@@ -29,7 +30,8 @@
 - Cells hold together along a side, and not at a corner. Scraps belong to no piece.
 - Roundness, evenness and browning are also judged on the largest piece. Tears count wherever they are, even once wet batter has filled them.
 - If pieces tie for largest, the one that starts nearest the top is judged, and then the leftmost.
-- The drag, and the red ladle, look half a second along the ladle's path. Lowering it or pressing harder can still tear at once.
+- The drag, and the red ladle, look half a second along the ladle's path. They allow for the most that the batter could set in that time, even if I turn the flame up, so a red ladle doesn't always go on to tear.
+- Lowering the ladle, pressing harder or steering onto set batter may tear with little or no warning.
 - Where a small picture has one pixel for several cells, it shows a lowered ladle first, then a scar or scraps, then a hole, and then a lifted ladle. So marks look larger there.
 - Wet batter cools the iron more than set batter does, and scraps don't cool it.
 - Thinness has no score of its own. It follows from size and evenness.

@@ -73,6 +73,15 @@ pub fn Cell.cooked(self, iron: Heat) -> Cell {
   cell
 }
 
+// Returns a cell that's as far set and browned as this one could be after so many ticks on iron no
+// hotter than this, whatever wet batter comes or goes.
+pub fn Cell.most_cooked(self, ticks: Size, iron: Heat) -> Cell {
+  Cell {
+    set: min(@set + (@warmth + ticks * (iron - boiling)) / heat_to_set, ladleful),
+    browning: min(@browning + ticks * browning_rate(@set, iron), black),
+  }
+}
+
 fn browning_rate(depth: Size, iron: Heat) -> Size { searing_heat(iron) / (depth + crust) }
 
 fn searing_heat(iron: Heat) -> Size { max(iron - browning_heat, 0) }

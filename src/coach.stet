@@ -1,4 +1,5 @@
 // What the player should do next, while a dosa is on the griddle.
+import ./dosa { risky_drag }
 import ./ladle { Ladle, bowl_radius }
 import ./measure { Measures }
 import ./orders { Dish }
@@ -13,8 +14,6 @@ pub table Cue | is_urgent: Bool | words: Str {
   serve       | true            | "It's ready. Serve it!"
   overdone    | true            | "It's getting too dark. Serve it!"
 }
-
-pub const risky_drag = 80
 
 // One last turn can't make up this many centimeters.
 const outrun_shortfall = 6

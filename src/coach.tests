@@ -6,7 +6,12 @@ import ./ladle { Adjustment }
 
 fn cue_in(kitchen: Kitchen) -> Cue? {
   :cooking(dosa) = kitchen.stage else return none
-  cue(cook.order(kitchen).dish, Measures.of(dosa.cells), kitchen.ladle, dosa.drag(kitchen.ladle))
+  cue(
+    cook.order(kitchen).dish,
+    Measures.of(dosa.cells),
+    kitchen.ladle,
+    dosa.drag(kitchen.ladle, kitchen.griddle),
+  )
 }
 
 test "a cook who does as the cues say gets three stars for every order" {
@@ -143,7 +148,7 @@ test "wherever a spiral stops, the ladle is red for the half second before it te
   // A key can move the ladle onto new batter, so only the time since the last one counts.
   tearing_tick = next_tearing_tick(kitchen) else return
   for tick in 0..=tearing_tick {
-    if tearing_tick - tick < 13 { expect dosa_in(kitchen).drag(kitchen.ladle) >= risky_drag }
+    if tearing_tick - tick < 13 { expect is_red(kitchen) }
     kitchen.tick()
   }
 }
@@ -171,7 +176,9 @@ test "on a medium flame, the ladle is never red in a good spiral" {
   }
 }
 
-fn is_red(kitchen: Kitchen) -> Bool { dosa_in(kitchen).drag(kitchen.ladle) >= risky_drag }
+fn is_red(kitchen: Kitchen) -> Bool {
+  dosa_in(kitchen).drag(kitchen.ladle, kitchen.griddle) >= risky_drag
+}
 
 // The flame is set to each of these in turn, for so many ticks.
 type Warming = List<(Flame, u8)> where it.size <= 3

@@ -2,6 +2,7 @@
 import random
 import ./batter { Cell, Units, ladleful }
 import ./grid { Side, Spot }
+import ./griddle { Griddle }
 import ./heat { Heat }
 import ./ladle {
   Contact, Ladle, a_lighter_ladle_rides_higher, pressure_never_steers, steps_per_tick,
@@ -156,10 +157,15 @@ pub proof fn less_pressure_never_tears_more(lighter: Ladle, harder: Ladle, spot:
 }
 
 // The drag looks ahead by half a second, so that the player has time to lift the ladle.
-const warning_steps = 13 * steps_per_tick
+const warning_ticks = 13
+const warning_steps = warning_ticks * steps_per_tick
 
-// Returns the greatest strain on any batter that the ladle is on, or is about to pass over.
-pub fn Dosa.drag(self, ladle: Ladle) -> Size {
+// From this drag on, the ladle is red.
+pub const risky_drag = 80
+
+// Returns the greatest strain on any batter that the ladle is on, or is about to pass over. It's at
+// least risky if that batter could have set enough to tear by the time that the ladle gets there.
+pub fn Dosa.drag(self, ladle: Ladle, griddle: Griddle) -> Size {
   // The drag is at its height before anything tears.
   claim every spot: Spot {
     if tears_in_a_tick(ladle, spot, @cells[spot]) { result >= 100 }
@@ -170,22 +176,31 @@ pub fn Dosa.drag(self, ladle: Ladle) -> Size {
     any step in 0..=warning_steps { @tears_under(ladle.after(step)) }
   }
 
+  iron = griddle.hottest_within(warning_ticks)
   var ahead = ladle, greatest = 0
   for done in 0..=warning_steps {
     invariant ahead == ladle.after(done)
     invariant (greatest >= 100) == any step in 0..done { @tears_under(ladle.after(step)) }
 
-    greatest = max(greatest, @strain_under(ahead))
+    // In each tick, the ladle takes its steps before the batter cooks.
+    ticks_cooked = max(done - 1, 0) / steps_per_tick
+    greatest = max(greatest, @drag_under(ahead, ticks_cooked, iron))
     ahead.step()
   }
 
   greatest
 }
 
-fn Dosa.strain_under(self, ladle: Ladle) -> Size {
+// The ladle gets here after the batter has cooked for `ticks` more, on iron no hotter than `iron`.
+fn Dosa.drag_under(self, ladle: Ladle, ticks: Size, iron: Heat) -> Size {
   claim (result >= 100) == @tears_under(ladle)
 
-  ladle.contacts().map(contact => strain(@cells[contact.spot], contact)).max() else 0
+  ladle.contacts().map(contact => drag_on(@cells[contact.spot], contact, ticks, iron)).max() else 0
+}
+
+fn drag_on(cell: Cell, contact: Contact, ticks: Size, iron: Heat) -> Size {
+  could_tear = strain(cell.most_cooked(ticks, iron), contact) >= 100
+  max(strain(cell, contact), if could_tear { risky_drag } else { 0 })
 }
 
 spec fn Dosa.tears_under(self, ladle: Ladle) -> Bool {

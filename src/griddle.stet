@@ -44,6 +44,15 @@ pub fn Griddle.heat_on_medium(self, spot: Spot) -> Int {
   boiling + (@iron[spot] - boiling) * (Flame.medium.heat_at(spot) - boiling) / (unused - boiling)
 }
 
+// The most that any flame can add to a spot's heat in one tick.
+const fastest_rise = (heat.hottest - boiling) / burner_lag
+
+// Returns a heat that no spot can pass within so many ticks, whatever is done with the flame.
+pub fn Griddle.hottest_within(self, ticks: Size) -> Heat {
+  now = @iron.max() else panic("there's no iron")
+  min(now + ticks * fastest_rise, heat.hottest)
+}
+
 // Lets one tick pass with these cells on the iron.
 pub fn Griddle.tick_under(edit self, cells: [Cell]) {
   require cells.size == grid.spot_count

@@ -29,7 +29,7 @@ fn guidance(kitchen: Kitchen) {
   order = kitchen.order()
   (:cooking(dosa), some(Order { dish, .. })) = (kitchen.stage, order) else return briefing(kitchen)
   ladle = kitchen.ladle
-  (measures, drag) = (Measures.of(dosa.cells), dosa.drag(ladle))
+  (measures, drag) = (Measures.of(dosa.cells), dosa.drag(ladle, kitchen.griddle))
 
   // A queue leaves no room for gaps.
   ui.column(gap: if kitchen.queue is none { 1 } else { 0 }, () => {
