@@ -945,3 +945,64 @@ test "on hot iron, the ladle is red for half a second before it tears" {
   player.wait(1)
   expect player.torn_spots() > 0
 }
+
+// Returns the cue, with its lines joined. It's all that's below the gauges in a rush.
+fn Player.cue(edit self) -> Text {
+  tiles.of_frame(@frame())[19..23].map(row => tiles.words(row[45..])).join(" ").trim()
+}
+
+const too_light = "Too light. This size wants firm pressure."
+const keep_tapping = "Keep tapping → to widen."
+
+// Plays these ticks of a large spiral, counted from the pour.
+fn Player.large_spiral(edit self, from: Int, to: Int) {
+  for tick in from..to {
+    is_tap = 10 <= tick < 10 + 13 * 8 and (tick - 10) % 8 == 0
+    @press(if is_tap { right } else { "" }, ticks: 1)
+  }
+}
+
+test "the cue says when the pressure is too light, in time to save the dosa" {
+  var player = Player.in_rush([:masala])
+  player.press(" ")
+  expect player.cue() == too_light
+  player.large_spiral(0, 25)
+  player.press(down)
+  expect player.cue() == too_light
+  player.press(down)
+  expect player.cue() == keep_tapping
+  player.large_spiral(25, 144)
+  player.press(" ")
+  player.wait(180)
+  player.press("\r")
+  plate = player.app.kitchen.plates[0]
+  expect plate.measures is Measures { diameter: 31, shade: 50, .. } and plate.points() == 98
+}
+
+test "a spiral that's too light hasn't outrun the batter" {
+  var player = Player.in_rush([:masala])
+  player.press(" ")
+  player.large_spiral(0, 144)
+  expect player.screen().contains(" 23/32 cm") and player.cue() == too_light
+  player.press(" ")
+  expect player.cue() == "Let it cook."
+}
+
+test "the cue doesn't ask for a pressure that would tear" {
+  var player = Player.in_rush([:masala])
+  player.press(" ")
+  player.wait(110)
+  expect player.cue() == keep_tapping
+}
+
+test "the cue names the pressure of the size that was ordered" {
+  (dish, words) = each(
+    (Dish.kal, keep_tapping),
+    (:plain, "Too light. This size wants steady pressure."),
+    (:paper, "Too light. This size wants hard pressure."),
+  )
+
+  var player = Player.in_rush([dish])
+  player.press(" ")
+  expect player.cue() == words
+}
