@@ -14,6 +14,22 @@ fn cue_in(kitchen: Kitchen) -> Cue? {
   )
 }
 
+fn obey_cues(edit kitchen: Kitchen) {
+  while cue_in(kitchen) is some(next) {
+    wait(edit kitchen, good_beat)
+    match next {
+      :widen | :dragging => kitchen.adjust(:widen)
+      :lift => {
+        wait(edit kitchen, 3 * good_beat)
+        kitchen.adjust(:lift_or_lower)
+      }
+      :outrun => kitchen.adjust(:narrow)
+      :wait => {}
+      :serve | :overdone => kitchen.serve()
+    }
+  }
+}
+
 test "a cook who does as the cues say gets three stars for every order" {
   var kitchen = new_kitchen()
   while not kitchen.is_finished() {
@@ -23,22 +39,19 @@ test "a cook who does as the cues say gets three stars for every order" {
     }
 
     kitchen.pour()
-    while cue_in(kitchen) is some(next) {
-      wait(edit kitchen, good_beat)
-      match next {
-        :widen | :dragging => kitchen.adjust(:widen)
-        :lift => {
-          wait(edit kitchen, 3 * good_beat)
-          kitchen.adjust(:lift_or_lower)
-        }
-        :outrun => kitchen.adjust(:narrow)
-        :wait => {}
-        :serve | :overdone => kitchen.serve()
-      }
-    }
+    obey_cues(edit kitchen)
   }
 
   expect kitchen.plates.map(plate => plate.stars()) == [3, 3, 3, 3, 3, 3]
+}
+
+test "the cues alone fill any order, however much too light the pressure is at the pour" {
+  dish = each(Dish.all)
+  var kitchen = cook.new_rush([dish])
+  for _ in 0..each(0..=Int(dish.width.pressure)) { kitchen.adjust(:press_harder) }
+  kitchen.pour()
+  obey_cues(edit kitchen)
+  expect kitchen.plates[0].stars() >= 2
 }
 
 // Widens the first order's spiral at this beat, and stops as the ladle reaches the ring.
