@@ -56,4 +56,5 @@
 - The cool patch is judged against the heat that the iron would have had with no dosa on it. So a low flame, or iron that's still heating up, isn't drawn as a patch, and a patch on a high flame is blue even above 230 °C.
 - If a rush's last customer leaves, the table appears at once. An empty leaf can be selected there, but has no closer look.
 - The best takings include the rush that has just ended, and last through any breakfasts in between.
-- When the ladle is at the ring and the dosa is 6 cm or more short, for whatever reason, the cue says that I've outrun the batter, in place of "One last turn".
+- When the ladle is at the ring and the dosa is 6 cm or more short, the cue says that I've outrun the batter, in place of "One last turn".
+- While my pressure is less than the size wants, the cue is "Too light", and names that pressure. It replaces only "Keep tapping" and "You've outrun the batter", and not if the ladle would be red at that pressure.

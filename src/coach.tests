@@ -6,11 +6,13 @@ import ./ladle { Adjustment }
 
 fn cue_in(kitchen: Kitchen) -> Cue? {
   :cooking(dosa) = kitchen.stage else return none
+  (ladle, griddle) = (kitchen.ladle, kitchen.griddle)
   cue(
     cook.order(kitchen).dish,
     Measures.of(dosa.cells),
-    kitchen.ladle,
-    dosa.drag(kitchen.ladle, kitchen.griddle),
+    ladle,
+    dosa.drag(ladle, griddle),
+    pressure => { dosa.drag(ladle.with_pressure(pressure), griddle) },
   )
 }
 
@@ -19,6 +21,11 @@ fn obey_cues(edit kitchen: Kitchen) {
     wait(edit kitchen, good_beat)
     match next {
       :widen | :dragging => kitchen.adjust(:widen)
+      :too_light => {
+        while kitchen.ladle.pressure != cook.order(kitchen).dish.width.pressure {
+          kitchen.adjust(:press_harder)
+        }
+      }
       :lift => {
         wait(edit kitchen, 3 * good_beat)
         kitchen.adjust(:lift_or_lower)
@@ -79,13 +86,28 @@ test "at the ring, a held key has outrun the batter, and a good spiral needs one
 
 test "the batter is outrun from 6 cm short, and only with the ladle down at the ring" {
   var ladle = at_the_ring(8).ladle
-  expect cue(:plain, Measures { diameter: 23 }, ladle, 0) == :lift
+  expect cue(:plain, Measures { diameter: 23 }, ladle, 0, _ => 0) == :lift
   short = Measures { diameter: 22 }
-  expect cue(:plain, short, ladle, 0) == :outrun
-  expect cue(:plain, short, ladle, risky_drag) == :dragging
-  expect cue(:family, short, ladle, 0) == :widen
+  expect cue(:plain, short, ladle, 0, _ => 0) == :outrun
+  expect cue(:plain, short, ladle, risky_drag, _ => 0) == :dragging
+  expect cue(:family, short, ladle.with_pressure(:hard), 0, _ => 0) == :widen
   ladle.adjust(:lift_or_lower)
-  expect cue(:plain, short, ladle, 0) == :wait
+  expect cue(:plain, short, ladle, 0, _ => 0) == :wait
+}
+
+test "too light replaces only widen and outrun, and not if the wanted pressure would be red" (
+  dish: Dish,
+  pressure: Pressure,
+  is_lifted: Bool,
+  measures: Measures,
+) {
+  var ladle = each(Ladle.new(), at_the_ring(8).ladle).with_pressure(pressure)
+  if is_lifted { ladle.adjust(:lift_or_lower) }
+  (wanted, drag, wanted_drag) = (dish.width.pressure, each(79, 80), each(79, 80))
+  usual = cue(dish, measures, ladle.with_pressure(wanted), drag, _ => drag)
+  shown = cue(dish, measures, ladle, drag, asked => if asked == wanted { wanted_drag } else { 0 })
+  is_replaced = usual is :widen | :outrun and pressure.gap > wanted.gap and wanted_drag == 79
+  expect usual != :too_light and shown == if is_replaced { Cue.too_light } else { usual }
 }
 
 test "going back for outrun batter spreads it further than staying at the ring" {

@@ -55,6 +55,8 @@ pub data Contact {
 
 pub fn Ladle.new(pressure: Pressure = :light) -> Ladle { Ladle { pressure } }
 
+pub fn Ladle.with_pressure(self, pressure: Pressure) -> Ladle { Ladle { ..self, pressure } }
+
 pub fn Ladle.adjust(edit self, adjustment: Adjustment) {
   match adjustment {
     :widen => @aim_at(@aim + notches_per_cm)

@@ -40,8 +40,12 @@ fn guidance(kitchen: Kitchen) {
 
     gauges.size(measures, dish.width)
     gauges.browning(measures, dish.crispness)
-    cue = coach.cue(dish, measures, ladle, drag)
-    ui.text(cue.words, style: if cue.is_urgent { styles.alert } else { styles.page })
+    cue = coach.cue(dish, measures, ladle, drag, pressure => {
+      dosa.drag(ladle.with_pressure(pressure), kitchen.griddle)
+    })
+
+    words = if cue is :too_light { "{cue.words} {pressure_hint(dish)}" } else { cue.words }
+    ui.text(words, style: if cue.is_urgent { styles.alert } else { styles.page })
   })
 }
 
@@ -78,11 +82,8 @@ fn queued_wish(dish: Dish, is_chosen: Bool) {
 fn briefing(kitchen: Kitchen) {
   ui.column(() => {
     gauges.pressure(kitchen.ladle.pressure)
-    wanted = kitchen.order()?.dish.width.pressure
-    ui.label(
-      if wanted is some(pressure) { "This size wants {pressure.name} pressure." } else { "" },
-      style: styles.quiet,
-    )
+    hint = if kitchen.order() is some(order) { pressure_hint(order.dish) } else { "" }
+    ui.label(hint, style: styles.quiet)
   })
 
   ui.column(() => {
@@ -98,6 +99,8 @@ fn briefing(kitchen: Kitchen) {
     )
   }
 }
+
+fn pressure_hint(dish: Dish) -> Text { "This size wants {dish.width.pressure.name} pressure." }
 
 fn heat_hint(griddle: Griddle) -> Str {
   middle = griddle.iron[grid.center]
