@@ -19,13 +19,14 @@ with Env = FakeEnv.new(),
   Stdout, Console = FakeStdout.new(),
   Terminal = FakeTerminal.new()
 
-test "q quits, and the terminal is put back" {
+test "q pauses and then quits, and the terminal is put back" {
   // If the q were lost, the program would rightly keep running.
   run_as_written()
-  Stdin.after(1s, " ")
+  Stdin.after(1s, each("s", " ", "r "))
   Stdin.after(2s, each("q", "Q"))
+  Stdin.after(3s, each("q", "Q"))
   expect main() == 0 and Terminal.mode is :normal
-  expect Stdout.out.contains("One Good Spiral")
+  expect Stdout.out.contains("One Good Spiral") and Stdout.out.contains("Paused")
 }
 
 test "Ctrl-C isn't a success" {
@@ -262,6 +263,17 @@ test "in a rush, a Ctrl-↓ that stalls does nothing" {
   screen = screen_at(300ms)
   expect screen.contains("Enter serve") and screen.contains("· light")
   expect screen.contains("medium flame")
+}
+
+test "Ctrl-C quits at once, even on the heels of Esc or the front of a key" {
+  run_as_written()
+  sim.set_max_delay(0s)
+  start = Clock.monotonic()
+  Stdin.after(0s, each("\x1b", "\x1b[", "\x1bO", "\x1b[1;", "\x1b[[", "\x1b[M"))
+  gap = each(0s, 10ms, 80ms, 1.5s)
+  Stdin.after(gap, "\x03")
+  Stdin.after(gap + 3s, "qq")
+  expect main() == 130 and Clock.monotonic() - start <= gap + 10ms
 }
 
 test "b still bins after Esc alone" {

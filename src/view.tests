@@ -923,10 +923,12 @@ test "r works again after a bin, and the rush starts with an empty bin" {
   expect player.screen().contains("the rush is over") and not player.screen().contains("bin")
 }
 
-fn Player.torn_spots(self) -> Int {
+fn Player.dosa(self) -> Dosa {
   :cooking(dosa) = @app.kitchen.stage else panic("it has left the griddle")
-  Measures.of(dosa.cells).torn_spots
+  dosa
 }
+
+fn Player.torn_spots(self) -> Int { Measures.of(@dosa().cells).torn_spots }
 
 test "on hot iron, the ladle is red for half a second before it tears" {
   (keys, taps, tearing_tick) = each(("sss ", 0, 48), ("2ss ", 4, 55))
@@ -1005,4 +1007,36 @@ test "the cue names the pressure of the size that was ordered" {
   var player = Player.in_rush([dish])
   player.press(" ")
   expect player.cue() == words
+}
+
+test "in a rush, q pauses, and then quits" {
+  var player = Player.in_rush()
+  player.press(" ")
+  player.wait(50)
+  before = player.dosa().cells
+  player.press("q")
+  expect not player.session.has_quit() and player.screen().contains("Paused")
+  player.wait(100)
+  player.press("p")
+  expect player.dosa().cells == before and player.shown_queue() == ">1:38s 2:38s"
+  player.press("Q")
+  expect not player.session.has_quit()
+  player.press("q")
+  expect player.session.has_quit()
+}
+
+test "q quits at once from a pause, a plate, the table or a closer look" {
+  var player = Player.new()
+  table_keys = " \r ".repeat(6)
+  player.press(each(Text("p"), " \r", "r \r", table_keys, table_keys + "\r"))
+  player.press(each("q", "Q"))
+  expect player.session.has_quit()
+}
+
+test "q quits at once on a terminal that's too small" {
+  var player = Player.new()
+  player.press(" ")
+  player.session.resize(each((79, 24), (80, 23), (1, 1), (0, 0)))
+  player.press("q")
+  expect player.session.has_quit()
 }
