@@ -1040,3 +1040,28 @@ test "q quits at once on a terminal that's too small" {
   player.press("q")
   expect player.session.has_quit()
 }
+
+type Choices = List<u8> where it.size <= 6
+
+test "whatever has been typed, no single letter ends the program while time is running" (
+  is_rush: Bool,
+  served: PlateCount,
+  choices: Choices,
+) {
+  var player = if is_rush { Player.in_rush() } else { Player.new() }
+  player.press(" \r ".repeat(served))
+  for choice in choices {
+    events = player.session.active_events()
+    player.session.send_event(events[choice % events.size])
+    _ = player.screen()
+    if player.session.has_quit() { return }
+  }
+
+  // The screen has a timer only while time is running.
+  if player.session.next_timeout() is none { return }
+  for letter in "abcdefghijklmnopqrstuvwxyzABCDEFGHIJKLMNOPQRSTUVWXYZ".chars {
+    var slipped = copy player
+    slipped.press("{letter}")
+    expect not slipped.session.has_quit()
+  }
+}
