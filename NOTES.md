@@ -21,6 +21,7 @@
 15. Binning never skips an order, or changes a plate that I've served.
 16. Only `b` bins a dosa. An arrow that stalls for up to 2 seconds never acts as a letter.
 17. If I press nothing, the ladle is red for half a second before it starts to tear, at any flame.
+18. No single press of a letter ends the program while time is running.
 
 ## Other rules
 - Every dosa is one ladleful, so a larger one has to be thinner.
@@ -45,6 +46,8 @@
 - After a bin in a rush, Tab works again. Everyone I've poured for keeps their place in the queue until they're served, chosen or not, and their seconds stop at 0.
 - With more than five in the queue, each takes one line, and only the chosen one's size and crispness are spelled out.
 - Time stands still while a plate is on show, during a pause, and while the terminal is too small. It's never made up afterward. Arrivals and patience stand still with it, and the flame and the chosen customer can't be changed.
+- While time is running, the line of keys still says "q quit", since the pause then says how to finish. A terminal can't tell a held `q` from two presses.
+- Ctrl-C quits even just after Esc, and so Ctrl-Alt-C does too.
 - On a slow terminal no key is lost, and keys act when they arrive, in the order pressed.
 - A key that arrives in parts acts when its last part does. If its Esc has left a closer look by then, it acts on the table.
 - Esc and then `[` or `O`, typed by hand within 2 seconds, can't be told from a stalled arrow. So the key that I press in the next 2 seconds is taken for the rest of it.

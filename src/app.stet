@@ -33,6 +33,8 @@ pub fn App.keep_time(edit self, now: Duration, fits_terminal: Bool) {
   @stopwatch.is_running = fits_terminal and @screen is :kitchen and @kitchen.stage is not :served
 }
 
+pub fn App.is_time_running(self) -> Bool { @stopwatch.is_running }
+
 // Moves on from the plate that has just been served.
 pub fn App.go_on(edit self) {
   if @kitchen.is_finished() { @show_table() } else { @kitchen.take_next_order() }

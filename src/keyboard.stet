@@ -12,6 +12,8 @@ const longest_stall = 2s + 100ms
 // game ignores. It takes three, since an old mouse report ends only after three bytes of any kind.
 const cancel = "\x18\x18\x18"
 
+const ctrl_c = "\x03"
+
 // No key is nearly this long.
 const max_key_bytes = 256
 
@@ -32,7 +34,9 @@ pub fn Keyboard.receive(edit self, bytes: [u8], now: MonotonicTime) {
   }
 
   @front = unfinished_end(input).map(end => Front { bytes: end, arrival: now })
-  @unread.extend(input)
+
+  // Ctrl-C has to quit, and so mustn't be taken for the end of another key.
+  @unread.extend(input.replace(ctrl_c, cancel + ctrl_c))
 }
 
 // Returns the escape sequence that the input stops in the middle of, or the Esc that it ends with.

@@ -35,9 +35,11 @@ pub fn show(edit app: App, medium: Medium) {
         "The game is paused until the terminal is at least {min_columns} by {min_rows}. Press q to quit."
       )
     }
-  })
 
-  if is_letter_pressed('q') { ui.quit() }
+    if is_letter_pressed('q') {
+      if app.is_time_running() { app.screen = :paused } else { ui.quit() }
+    }
+  })
 }
 
 fn page(edit app: App, medium: Medium) {
