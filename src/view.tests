@@ -1065,3 +1065,38 @@ test "whatever has been typed, no single letter ends the program while time is r
     expect not slipped.session.has_quit()
   }
 }
+
+// Checks that the screen has this customer's name, seconds, size and crispness, and that no other
+// customer's name comes in between.
+fn expect_in_queue(screen: Str, placed: [orders.Order], customer: Size, seconds: Int) {
+  order = placed[customer]
+  (_, some(rest)) = screen.cut_text(order.customer) else panic("{order.customer} isn't shown")
+  entry = rest[
+    ..placed.filter_map(other => rest.find_bytes(other.customer)).min() else rest.size
+  ].lines()
+    .first_items(2)
+    .join("\n")
+  expect entry.contains(" {seconds}s") and entry.contains(" {order.dish.width.name} ")
+  expect entry.contains(" and {order.dish.crispness.name}")
+}
+
+test "with all ten in the queue, the screen says what each wants, above whole gauges and a cue" {
+  var player = Player.in_rush([:masala])
+  player.medium = each(Medium.all)
+  player.keep_customers(10)
+  for keys in ["\t", " "] {
+    player.press(keys)
+    screen = player.screen()
+    for customer, seconds in [0, 0, 0, 0, 0, 0, 10, 20, 30, 40] {
+      expect_in_queue(screen, player.app.kitchen.orders, customer, seconds)
+    }
+
+    expect not screen.contains("…")
+  }
+
+  for gauge in ["Pressure ███", "Drag ", " 15/32 cm", " 0/54"] {
+    expect player.screen().contains(gauge)
+  }
+
+  expect player.cue() == too_light
+}
