@@ -1100,3 +1100,26 @@ test "with all ten in the queue, the screen says what each wants, above whole ga
 
   expect player.cue() == too_light
 }
+
+type Crowd = Int where 1 <= it <= 10
+
+test "however long the queue, and whoever is chosen, everyone's wish and seconds are shown" (
+  dishes: [Dish; 10],
+  count: Crowd,
+  tabs: Crowd,
+  keys: Choices,
+  medium: Medium,
+) {
+  var player = Player.in_rush(), placed = cook.new_rush().orders
+  for turn, dish in dishes { placed[turn].dish = dish }
+  player.app.kitchen = Kitchen.rush_hour(placed)
+  player.medium = medium
+  player.keep_customers(count)
+  player.press("\t".repeat(tabs) + keys.map(key => ["s", " ", "b"][key % 3]).join(""))
+  (screen, some(queue)) = (player.screen(), player.app.kitchen.queue) else panic("it isn't a rush")
+  for customer in queue.line() {
+    expect_in_queue(screen, placed, customer, queue.seconds_left(customer))
+  }
+
+  expect not screen.contains("…")
+}
