@@ -44,7 +44,7 @@
 - A dosa can be served or binned at any time after the pour, unless time stands still. It never leaves the griddle by itself.
 - A binned dosa leaves its cool patch, like any other (rule 5). Binning costs no points or money, and the table counts only that game's bin.
 - After a bin in a rush, Tab works again. Everyone I've poured for keeps their place in the queue until they're served, chosen or not, and their seconds stop at 0.
-- With more than five in the queue, each takes one line, and only the chosen one's size and crispness are spelled out.
+- With more than five in the queue, each but the chosen one takes one line, with their name, size, crispness and seconds. The dish's name and the centimeters give way.
 - Time stands still while a plate is on show, during a pause, and while the terminal is too small. It's never made up afterward. Arrivals and patience stand still with it, and the flame and the chosen customer can't be changed.
 - While time is running, the line of keys still says "q quit", since the pause then says how to finish. A terminal can't tell a held `q` from two presses.
 - Ctrl-C quits even just after Esc, and so Ctrl-Alt-C does too.

@@ -60,17 +60,22 @@ fn customers(queue: Queue, orders: [Order]) {
     line = queue.line()
     for customer in line {
       (order, is_chosen) = (orders[customer], queue.chosen == customer)
-      queued_ticket(order, queue.seconds_left(customer), is_chosen)
-      if is_chosen or 2 * line.size <= queue_rows { queued_wish(order.dish, is_chosen) }
+      seconds = queue.seconds_left(customer)
+      if is_chosen or 2 * line.size <= queue_rows {
+        queued_ticket(title_of(order), seconds, is_chosen)
+        queued_wish(order.dish, is_chosen)
+      } else {
+        queued_ticket(one_line_for(order), seconds, is_chosen)
+      }
     }
   })
 }
 
-fn queued_ticket(order: Order, seconds: Size, is_chosen: Bool) {
+fn queued_ticket(title: Str, seconds: Size, is_chosen: Bool) {
   style = if is_chosen { styles.heading } else { styles.page }
   ui.row(() => {
     ui.label(if is_chosen { ">" } else { "" }, style: style, width: :fixed(2))
-    ui.label(title_of(order), style: style, width: :fill)
+    ui.label(title, style: style, width: :fill)
     ui.label("{seconds}s", style: if seconds < impatient_seconds { styles.alert } else { style })
   })
 }
@@ -188,4 +193,8 @@ fn title_of(order: Order) -> Text { "{order.dish.title} for {order.customer}" }
 
 fn wish_for(dish: Dish) -> Text {
   "{dish.width.name} ({dish.width.centimeters} cm) and {dish.crispness.name}"
+}
+
+fn one_line_for(order: Order) -> Text {
+  "{order.customer}: {order.dish.width.name} and {order.dish.crispness.name}"
 }

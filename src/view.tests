@@ -501,17 +501,24 @@ fn Player.spiral(edit self) {
 }
 
 // Reads the queue from the screen, as each customer's number from 1 and their seconds. The chosen
-// one has a ">" first. In a crowd, only that one's wish is spelled out.
+// one has a ">" first. In a crowd, the others have just one line.
 fn Player.shown_queue(edit self, is_crowded: Bool = false) -> Text {
   lines = @screen().lines().map(line => Text(line))
   var shown = List<Text>()
   for row, line in lines {
     for turn, order in @app.kitchen.orders {
       (dish, width) = (order.dish, order.dish.width)
-      (before, some(after)) = line.cut_text("{dish.title} for {order.customer}") else continue
+      is_chosen = line.contains("> ")
+      has_two_lines = is_chosen or not is_crowded
+      title = if has_two_lines {
+        "{dish.title} for {order.customer}"
+      } else {
+        "{order.customer}: {width.name} and {dish.crispness.name}"
+      }
+
+      (before, some(after)) = line.cut_text(title) else continue
       wish = "{width.name} ({width.centimeters} cm) and {dish.crispness.name}"
-      is_chosen = before.ends_with("> ")
-      expect lines[row + 1].ends_with(wish) == (is_chosen or not is_crowded)
+      expect before.ends_with("> ") == is_chosen and lines[row + 1].ends_with(wish) == has_two_lines
       shown.push("{if is_chosen { ">" } else { "" }}{turn + 1}:{after.trim()}")
     }
   }
