@@ -1,7 +1,7 @@
 # Notes
 
 ## Open questions
-- Should a customer whose dosa I've binned leave when their seconds run out? The bin's ticket puts me "back to before the pour", with everyone's seconds counting down, but it doesn't lift rule 12. So they stay until they're served, and lose only their tip. That means that I can keep any customer by pouring and binning, and that the rush doesn't end until I've served them. If they should leave, rule 12 has to change.
+There are none.
 
 ## Rules that must always hold
 1. Spreading never makes or loses batter. It moves in whole units, and stays on the griddle.
@@ -43,7 +43,7 @@
 - After each plate, the ladle starts in the middle, at light pressure. After a bin it starts there too, lowered, at the pressure that I had. Only its pressure can be changed before the pour, and that stays as it is when another customer is chosen, by Tab or because one left.
 - A dosa can be served or binned at any time after the pour, unless time stands still. It never leaves the griddle by itself.
 - A binned dosa leaves its cool patch, like any other (rule 5). Binning costs no points or money, and the table counts only that game's bin.
-- After a bin in a rush, Tab works again. Everyone I've poured for keeps their place in the queue until they're served, chosen or not, and their seconds stop at 0.
+- After a bin in a rush, Tab works again. Everyone I've poured for keeps their place in the queue until they're served, chosen or not, and their seconds stop at 0. They lose only their tip, and the queue doesn't mark who's staying.
 - With more than five in the queue, each but the chosen one takes one line, with their name, size, crispness and seconds. The dish's name and the centimeters give way.
 - Time stands still while a plate is on show, during a pause, and while the terminal is too small. It's never made up afterward. Arrivals and patience stand still with it, and the flame and the chosen customer can't be changed.
 - While time is running, the line of keys still says "q quit", since the pause then says how to finish. A terminal can't tell a held `q` from two presses.
