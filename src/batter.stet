@@ -134,3 +134,25 @@ pub proof fn thinner_or_hotter_stays_ahead(thin: Units, hot: [Heat], thick: Unit
     }
   }
 }
+
+// It has cooked no further than `start` could in so many ticks, on iron no hotter than this.
+pub spec fn Cell.is_in_reach_of(self, start: Cell, ticks: Int, iron: Heat) -> Bool {
+  start.set <= @set
+    and (@set - start.set) * heat_to_set + @warmth - start.warmth <= ticks * (iron - boiling)
+    and @browning - start.browning <= ticks * browning_rate(start.set, iron)
+}
+
+pub proof fn cooking_stays_in_reach(cell: Cell, now: Heat, start: Cell, ticks: Size, iron: Heat) {
+  require cell.is_in_reach_of(start, ticks, iron), now <= iron, cell.depth() <= ladleful
+
+  claim cell.cooked(now).is_in_reach_of(start, ticks + 1, iron)
+
+  quotient_bound(searing_heat(iron), start.set + crust, browning_rate(cell.depth(), now))
+}
+
+pub proof fn nothing_in_reach_is_more_cooked(cell: Cell, start: Cell, ticks: Size, iron: Heat) {
+  require cell.is_in_reach_of(start, ticks, iron), ticks <= heat.ticks_per_second
+
+  most = start.most_cooked(ticks, iron)
+  claim cell.set <= most.set and cell.browning <= most.browning
+}

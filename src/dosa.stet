@@ -5,7 +5,7 @@ import ./grid { Side, Spot }
 import ./griddle { Griddle }
 import ./heat { Heat }
 import ./ladle {
-  Contact, Ladle, a_lighter_ladle_rides_higher, pressure_never_steers, steps_per_tick,
+  Contact, Ladle, a_lighter_ladle_rides_higher, pressure_never_steers, steps_add_up, steps_per_tick,
 }
 
 pub type Dosa {
@@ -176,11 +176,27 @@ pub fn Dosa.drag(self, ladle: Ladle, griddle: Griddle) -> Size {
     any step in 0..=warning_steps { @tears_under(ladle.after(step)) }
   }
 
+  // It's risky if the ladle is on course for batter that could tear by then.
+  claim every step in 1..=warning_steps {
+    if @could_tear_under(
+      ladle.after(step),
+      (step - 1) / steps_per_tick,
+      griddle.hottest_within(warning_ticks),
+    ) {
+      result >= risky_drag
+    }
+  }
+
   iron = griddle.hottest_within(warning_ticks)
   var ahead = ladle, greatest = 0
   for done in 0..=warning_steps {
     invariant ahead == ladle.after(done)
     invariant (greatest >= 100) == any step in 0..done { @tears_under(ladle.after(step)) }
+    invariant every step in 1..done {
+      if @could_tear_under(ladle.after(step), (step - 1) / steps_per_tick, iron) {
+        greatest >= risky_drag
+      }
+    }
 
     // In each tick, the ladle takes its steps before the batter cooks.
     ticks_cooked = max(done - 1, 0) / steps_per_tick
@@ -194,6 +210,7 @@ pub fn Dosa.drag(self, ladle: Ladle, griddle: Griddle) -> Size {
 // The ladle gets here after the batter has cooked for `ticks` more, on iron no hotter than `iron`.
 fn Dosa.drag_under(self, ladle: Ladle, ticks: Size, iron: Heat) -> Size {
   claim (result >= 100) == @tears_under(ladle)
+  claim if @could_tear_under(ladle, ticks, iron) { result >= risky_drag }
 
   ladle.contacts().map(contact => drag_on(@cells[contact.spot], contact, ticks, iron)).max() else 0
 }
@@ -205,6 +222,39 @@ fn drag_on(cell: Cell, contact: Contact, ticks: Size, iron: Heat) -> Size {
 
 spec fn Dosa.tears_under(self, ladle: Ladle) -> Bool {
   any spot: Spot { tears(ladle, spot, @cells[spot]) }
+}
+
+spec fn Dosa.could_tear_under(self, ladle: Ladle, ticks: Size, iron: Heat) -> Bool {
+  any spot: Spot { tears(ladle, spot, @cells[spot].most_cooked(ticks, iron)) }
+}
+
+// `cell` is what the batter at this spot has become after so many ticks.
+pub proof fn a_low_drag_spares_the_batter(
+  dosa: Dosa,
+  ladle: Ladle,
+  griddle: Griddle,
+  ticks: Size,
+  spot: Spot,
+  cell: Cell,
+) {
+  iron = griddle.hottest_within(warning_ticks)
+
+  require ticks < warning_ticks, cell.is_in_reach_of(dosa.cells[spot], ticks, iron)
+  require dosa.drag(ladle, griddle) < risky_drag
+
+  claim not tears_in_a_tick(ladle.after(ticks * steps_per_tick), spot, cell)
+
+  batter.nothing_in_reach_is_more_cooked(cell, dosa.cells[spot], ticks, iron)
+  prove every step in 1..=steps_per_tick {
+    not tears(ladle.after(ticks * steps_per_tick).after(step), spot, cell)
+  } by {
+    steps = ticks * steps_per_tick + step
+    steps_add_up(ladle, ticks * steps_per_tick, step)
+    prove (steps - 1) / steps_per_tick == ticks
+    prove if tears(ladle.after(steps), spot, cell) {
+      dosa.could_tear_under(ladle.after(steps), (steps - 1) / steps_per_tick, iron)
+    }
+  }
 }
 
 // Returns how near a cell is to tearing, as a percentage. It tears at 100.

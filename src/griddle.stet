@@ -37,6 +37,8 @@ pub fn Griddle.new() -> Griddle {
 
 pub fn Griddle.set_flame(edit self, flame: Flame) { @flame = flame }
 
+pub spec fn Griddle.with_flame(self, flame: Flame) -> Griddle { Griddle { ..self, flame } }
+
 // Returns how hot a spot would be if the flame had stayed on medium. This tells a cool patch from a
 // low flame. Batter draws a share of the heat above boiling, so that's what is scaled.
 pub fn Griddle.heat_on_medium(self, spot: Spot) -> Int {
@@ -51,6 +53,25 @@ const fastest_rise = (heat.hottest - boiling) / burner_lag
 pub fn Griddle.hottest_within(self, ticks: Size) -> Heat {
   now = @iron.max() else panic("there's no iron")
   min(now + ticks * fastest_rise, heat.hottest)
+}
+
+// No spot has passed the hottest of `before` by more than any flame can add in so many ticks.
+pub spec fn Griddle.is_in_reach_of(self, before: Griddle, ticks: Size) -> Bool {
+  every spot: Spot { @iron[spot] <= before.hottest_within(ticks) }
+}
+
+pub proof fn heating_stays_in_reach(
+  now: Griddle,
+  spot: Spot,
+  cell: Cell,
+  start: Griddle,
+  ticks: Size,
+) {
+  require now.is_in_reach_of(start, ticks), ticks < ticks_per_second
+
+  claim now.heat_after(spot, cell) <= start.hottest_within(ticks + 1)
+
+  prove now.evened_out(spot) <= start.hottest_within(ticks)
 }
 
 // Lets one tick pass with these cells on the iron.

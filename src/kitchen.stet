@@ -1,11 +1,11 @@
 // One breakfast or rush hour, from the first pour to the last plate.
 import random
 import ./batter { Cell }
-import ./dosa { Dosa, tears_in_a_tick }
+import ./dosa { Dosa, a_low_drag_spares_the_batter, risky_drag, tears_in_a_tick }
 import ./grid { Spot }
 import ./griddle { Flame, Griddle }
 import ./heat { Heat }
-import ./ladle { Adjustment, Ladle }
+import ./ladle { Adjustment, Ladle, steps_add_up, steps_per_tick }
 import ./measure { Measures, Percent }
 import ./orders { Order, breakfast, order_count }
 import ./payment { Payment }
@@ -221,6 +221,9 @@ pub fn Kitchen.tick(edit self) {
     }
   }
 
+  // That's all that the warning of a tear relies on.
+  claim if old @stage is :cooking(_) { @is_a_tick_after(old self, (old @griddle).flame) }
+
   // The queue's clock keeps step with the griddle.
   claim if old @stage is not :served and old @queue is some(before) {
     @queue?.now == before.now + 1
@@ -255,6 +258,78 @@ spec fn has_cooked_from(cell: Cell, layer: Cell, iron: Heat) -> Bool {
   0 <= wet
     and cell.depth() <= batter.ladleful
     and cell == Cell { ..layer, wet, scraps: cell.scraps }.cooked(iron)
+}
+
+// The dosa, the ladle and the iron are as they'd be after a tick of `before` at this flame.
+spec fn Kitchen.is_a_tick_after(self, before: Kitchen, flame: Flame) -> Bool {
+  (:cooking(was), :cooking(now)) = (before.stage, @stage) else return false
+  @ladle == before.ladle.after(steps_per_tick)
+    and @griddle.follows(before.griddle.with_flame(flame), now.cells)
+    and every spot: Spot {
+      tears_in_a_tick(before.ladle, spot, was.cells[spot])
+        or has_cooked_from(now.cells[spot], was.cells[spot], before.griddle.iron[spot])
+    }
+}
+
+spec fn Kitchen.is_about_to_tear(self) -> Bool {
+  @stage is :cooking(dosa) and any spot: Spot { tears_in_a_tick(@ladle, spot, dosa.cells[spot]) }
+}
+
+// `moments` is a kitchen tick by tick, for up to half a second in which the ladle is left alone.
+// The flame may go up and down in any way. Unless the ladle starts out red, nothing tears.
+pub proof fn the_ladle_is_red_before_a_tear(first: Dosa, moments: [Kitchen], flames: [Flame]) {
+  require moments.size == flames.size + 1, moments.size <= 13
+  require moments[0].stage == :cooking(first)
+  require every tick, flame in flames { moments[tick + 1].is_a_tick_after(moments[tick], flame) }
+  require first.drag(moments[0].ladle, moments[0].griddle) < risky_drag
+
+  ticks = flames.size
+  (start, end) = (moments[0], moments[ticks])
+  iron = start.griddle.hottest_within(13)
+  claim every moment in moments { not moment.is_about_to_tear() }
+
+  // These carry the proof from one tick to the next.
+  claim end.ladle == start.ladle.after(ticks * steps_per_tick)
+  claim end.griddle.is_in_reach_of(start.griddle, ticks)
+  claim end.stage is :cooking(last) and every spot: Spot {
+    last.cells[spot].is_in_reach_of(first.cells[spot], ticks, iron)
+  }
+
+  :cooking(last) = end.stage else return
+  if ticks > 0 {
+    the_ladle_is_red_before_a_tear(first, moments[..ticks], flames[..ticks - 1])
+    before = moments[ticks - 1]
+    prove end.is_a_tick_after(before, flames[ticks - 1])
+    :cooking(was) = before.stage else return
+    steps_add_up(start.ladle, (ticks - 1) * steps_per_tick, steps_per_tick)
+    heated = before.griddle.with_flame(flames[ticks - 1])
+    prove every spot: Spot {
+      end.griddle.iron[spot] <= start.griddle.hottest_within(ticks)
+    } by {
+      griddle.heating_stays_in_reach(heated, spot, last.cells[spot], start.griddle, ticks - 1)
+    }
+
+    prove every spot: Spot {
+      last.cells[spot].is_in_reach_of(first.cells[spot], ticks, iron)
+    } by {
+      prove not tears_in_a_tick(before.ladle, spot, was.cells[spot])
+      batter.cooking_stays_in_reach(
+        Cell {
+          ..was.cells[spot],
+          wet: last.cells[spot].depth() - was.cells[spot].set,
+          scraps: last.cells[spot].scraps,
+        },
+        before.griddle.iron[spot],
+        first.cells[spot],
+        ticks - 1,
+        iron,
+      )
+    }
+  }
+
+  prove every spot: Spot { not tears_in_a_tick(end.ladle, spot, last.cells[spot]) } by {
+    a_low_drag_spares_the_batter(first, start.ladle, start.griddle, ticks, spot, last.cells[spot])
+  }
 }
 
 pub fn Kitchen.serve(edit self) {

@@ -173,3 +173,9 @@ proof fn less_pressure_leaves_more_room(spot: Spot, squared: F64, less: Pressure
 
   if less != more { prove less.gap > more.gap }
 }
+
+pub proof fn steps_add_up(ladle: Ladle, first: Size, more: Size) {
+  claim ladle.after(first).after(more) == ladle.after(first + more)
+
+  if more > 0 { steps_add_up(ladle, first, more - 1) }
+}
