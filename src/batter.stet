@@ -146,13 +146,4 @@ pub proof fn cooking_stays_in_reach(cell: Cell, now: Heat, start: Cell, ticks: S
   require cell.is_in_reach_of(start, ticks, iron), now <= iron, cell.depth() <= ladleful
 
   claim cell.cooked(now).is_in_reach_of(start, ticks + 1, iron)
-
-  quotient_bound(searing_heat(iron), start.set + crust, browning_rate(cell.depth(), now))
-}
-
-pub proof fn nothing_in_reach_is_more_cooked(cell: Cell, start: Cell, ticks: Size, iron: Heat) {
-  require cell.is_in_reach_of(start, ticks, iron), ticks <= heat.ticks_per_second
-
-  most = start.most_cooked(ticks, iron)
-  claim cell.set <= most.set and cell.browning <= most.browning
 }

@@ -244,7 +244,6 @@ pub proof fn a_low_drag_spares_the_batter(
 
   claim not tears_in_a_tick(ladle.after(ticks * steps_per_tick), spot, cell)
 
-  batter.nothing_in_reach_is_more_cooked(cell, dosa.cells[spot], ticks, iron)
   prove every step in 1..=steps_per_tick {
     not tears(ladle.after(ticks * steps_per_tick).after(step), spot, cell)
   } by {

@@ -70,8 +70,6 @@ pub proof fn heating_stays_in_reach(
   require now.is_in_reach_of(start, ticks), ticks < ticks_per_second
 
   claim now.heat_after(spot, cell) <= start.hottest_within(ticks + 1)
-
-  prove now.evened_out(spot) <= start.hottest_within(ticks)
 }
 
 // Lets one tick pass with these cells on the iron.
