@@ -31,6 +31,12 @@ fn main() {
   terminal.add(" ".bytes)
   wait_for(terminal, edit screen, "Enter serve")
 
+  // A ↓ that stalls is still a ↓.
+  terminal.add("\x1b".bytes)
+  _ = tasks.sleep(300ms)
+  terminal.add("[B".bytes)
+  wait_for(terminal, edit screen, "· steady")
+
   // A binned dosa makes way for another.
   terminal.add("b".bytes)
   wait_for(terminal, edit screen, "Space pour")
@@ -49,7 +55,9 @@ fn main() {
   terminal.add("R3\t".bytes)
   wait_for(terminal, edit screen, "high flame")
   wait_for(terminal, edit screen, "38s")
-  terminal.add(" \r".bytes)
+  terminal.add("q".bytes)
+  wait_for(terminal, edit screen, "Paused")
+  terminal.add("p \r".bytes)
   wait_for(terminal, edit screen, "Payment  0 rupees")
   terminal.add("q".bytes)
 
