@@ -1,5 +1,4 @@
-import ./cook { good_beat, new_kitchen, wait }
-import ./dosa { Dosa }
+import ./cook { dosa_in, good_beat, measures_in, new_kitchen, press_to, torn_area, wait }
 import ./griddle { Flame }
 import ./kitchen { Kitchen }
 import ./ladle { Adjustment }
@@ -21,11 +20,7 @@ fn obey_cues(edit kitchen: Kitchen) {
     wait(edit kitchen, good_beat)
     match next {
       :widen | :dragging => kitchen.adjust(:widen)
-      :too_light => {
-        while kitchen.ladle.pressure != cook.order(kitchen).dish.width.pressure {
-          kitchen.adjust(:press_harder)
-        }
-      }
+      :too_light => press_to(edit kitchen, cook.order(kitchen).dish.width.pressure)
       :lift => {
         wait(edit kitchen, 3 * good_beat)
         kitchen.adjust(:lift_or_lower)
@@ -41,10 +36,7 @@ test "a cook who does as the cues say gets three stars for every order" {
   var kitchen = new_kitchen()
   while not kitchen.is_finished() {
     kitchen.take_next_order()
-    while kitchen.ladle.pressure != cook.order(kitchen).dish.width.pressure {
-      kitchen.adjust(:press_harder)
-    }
-
+    press_to(edit kitchen, cook.order(kitchen).dish.width.pressure)
     kitchen.pour()
     obey_cues(edit kitchen)
   }
@@ -55,7 +47,7 @@ test "a cook who does as the cues say gets three stars for every order" {
 test "the cues alone fill any order, however much too light the pressure is at the pour" {
   dish = each(Dish.all)
   var kitchen = cook.new_rush([dish])
-  for _ in 0..each(0..=Int(dish.width.pressure)) { kitchen.adjust(:press_harder) }
+  press_to(edit kitchen, Pressure.all[each(0..=Int(dish.width.pressure))])
   kitchen.pour()
   obey_cues(edit kitchen)
   expect kitchen.plates[0].stars() >= 2
@@ -68,8 +60,7 @@ fn at_the_ring(beat: Int) -> Kitchen {
   kitchen.pour()
   wait(edit kitchen, 10)
   while 2.0 * (kitchen.ladle.reach_cm() + bowl_radius) < 28.0 {
-    if ticks % beat == 0 { kitchen.adjust(:widen) }
-    kitchen.tick()
+    cook.play_tick(edit kitchen, is_tap: ticks % beat == 0)
     ticks += 1
   }
 
@@ -80,7 +71,7 @@ test "at the ring, a held key has outrun the batter, and a good spiral needs one
   (beat, shortfall, words) =
     each((1, 8, "You've outrun the batter."), (8, 3, "One last turn, and then lift."))
   kitchen = at_the_ring(beat)
-  expect Measures.of(dosa_in(kitchen).cells).diameter == 28 - shortfall
+  expect measures_in(kitchen).diameter == 28 - shortfall
   expect cue_in(kitchen) is some(shown) and shown.words.starts_with(words)
 }
 
@@ -120,14 +111,14 @@ test "going back for outrun batter spreads it further than staying at the ring" 
     }
   }
 
-  expect Measures.of(dosa_in(returned).cells).diameter > Measures.of(dosa_in(stayed).cells).diameter
+  expect measures_in(returned).diameter > measures_in(stayed).diameter
 }
 
 test "a ladle that lingers is warned at least half a second before it tears" {
   var kitchen = new_kitchen(), warned_ticks = 0
-  for _ in 0..each(0..4) { kitchen.adjust(:press_harder) }
+  press_to(edit kitchen, each(Pressure.all))
   kitchen.pour()
-  while kitchen.stage is :cooking(dosa) and Measures.of(dosa.cells).torn_spots == 0 {
+  while torn_area(kitchen) == 0 {
     if cue_in(kitchen) == :dragging { warned_ticks += 1 }
     kitchen.tick()
   }
@@ -135,16 +126,9 @@ test "a ladle that lingers is warned at least half a second before it tears" {
   expect warned_ticks >= 13
 }
 
-fn dosa_in(kitchen: Kitchen) -> Dosa {
-  :cooking(dosa) = kitchen.stage else panic("it has left the griddle")
-  dosa
-}
-
-fn torn_spots(kitchen: Kitchen) -> Int { dosa_in(kitchen).cells.count(cell => cell.was_torn) }
-
 test "a ladle that's left down after a good spiral is warned before it tears" {
   var kitchen = new_kitchen(), warned_ticks = 0
-  for _ in 0..2 { kitchen.adjust(:press_harder) }
+  press_to(edit kitchen, :firm)
   kitchen.pour()
   wait(edit kitchen, 8)
   for _ in 0..13 {
@@ -152,7 +136,7 @@ test "a ladle that's left down after a good spiral is warned before it tears" {
     wait(edit kitchen, good_beat)
   }
 
-  while torn_spots(kitchen) == 0 {
+  while torn_area(kitchen) == 0 {
     if cue_in(kitchen) == :dragging { warned_ticks += 1 }
     kitchen.tick()
   }
@@ -160,19 +144,18 @@ test "a ladle that's left down after a good spiral is warned before it tears" {
   expect warned_ticks >= 13
 }
 
-type Presses = Int where 0 <= it <= 3
 type Beat = Int where 4 <= it <= 16
 type Taps = Int where 0 <= it <= 16
 type Delay = Int where 0 <= it <= 25
 
 test "wherever a spiral stops, the ladle is red for the half second before it tears" (
-  presses: Presses,
+  pressure: Pressure,
   delay: Delay,
   beat: Beat,
   taps: Taps,
 ) {
   var kitchen = new_kitchen()
-  for _ in 0..presses { kitchen.adjust(:press_harder) }
+  press_to(edit kitchen, pressure)
   kitchen.pour()
   wait(edit kitchen, delay)
   for _ in 0..taps {
@@ -190,23 +173,22 @@ test "wherever a spiral stops, the ladle is red for the half second before it te
 
 // Returns the first tick that tears anything new, if the ladle is left alone for ten seconds.
 fn next_tearing_tick(take kitchen: Kitchen) -> Int? {
-  before = torn_spots(kitchen)
+  before = torn_area(kitchen)
   for tick in 0..250 {
     kitchen.tick()
-    if torn_spots(kitchen) > before { return tick }
+    if torn_area(kitchen) > before { return tick }
   }
 
   none
 }
 
 test "on a medium flame, the ladle is never red in a good spiral" {
-  (dish, presses, taps) = each((Dish.kal, 0, 9), (:plain, 1, 11), (:masala, 2, 13))
+  dish = each(Dish.kal, :plain, :masala)
   var kitchen = cook.new_rush([dish])
-  for _ in 0..presses { kitchen.adjust(:press_harder) }
+  press_to(edit kitchen, cook.recipe(dish.width).pressure)
   kitchen.pour()
-  for tick in 0..10 + 8 * taps + 30 {
-    if 10 <= tick < 10 + 8 * taps and (tick - 10) % 8 == 0 { kitchen.adjust(:widen) }
-    kitchen.tick()
+  for is_tap in cook.rhythm(dish.width, beat: 8) {
+    cook.play_tick(edit kitchen, is_tap)
     expect not is_red(kitchen) and cue_in(kitchen) is some(:widen | :lift)
   }
 }
@@ -225,7 +207,7 @@ type Tick = Int where 0 <= it < 150
 test "whatever the flame does, a ladle that's left alone is red for the half second before it tears" (
   is_hot: Bool,
   warming: Warming,
-  presses: Presses,
+  pressure: Pressure,
   delay: Delay,
   beat: Beat,
   taps: Taps,
@@ -239,7 +221,7 @@ test "whatever the flame does, a ladle that's left alone is red for the half sec
     wait(edit kitchen, ticks)
   }
 
-  for _ in 0..presses { kitchen.adjust(:press_harder) }
+  press_to(edit kitchen, pressure)
   kitchen.pour()
   wait(edit kitchen, delay)
   for tap in 0..taps {
@@ -251,8 +233,8 @@ test "whatever the flame does, a ladle that's left alone is red for the half sec
   for tick in 0..150 {
     if turns.first_where(turn => turn.1 == tick) is some((flame, _)) { kitchen.set_flame(flame) }
     reds.push(is_red(kitchen))
-    before = torn_spots(kitchen)
+    before = torn_area(kitchen)
     kitchen.tick()
-    if torn_spots(kitchen) > before { expect not reds.last_items(13).has(false) }
+    if torn_area(kitchen) > before { expect not reds.last_items(13).has(false) }
   }
 }

@@ -1,3 +1,5 @@
+import ./ladle { Pressure }
+
 test "a ladleful runs out into a round puddle, about 14 cm across" {
   dosa = Dosa.pour()
   expect dosa.cells.sum(cell => cell.wet) == 9000
@@ -8,9 +10,8 @@ test "a ladleful runs out into a round puddle, about 14 cm across" {
 }
 
 // Circles outward at 3 cm a turn, with no heat to hurry it.
-fn Dosa.spiral(edit self, presses: Int, reach: Int) {
-  var ladle = Ladle.new()
-  for _ in 0..presses { ladle.adjust(:press_harder) }
+fn Dosa.spiral(edit self, pressure: Pressure, reach: Int) {
+  var ladle = Ladle.new(pressure)
   for centimeter in 0..reach + 3 {
     if centimeter < reach { ladle.adjust(:widen) }
     for _ in 0..48 {
@@ -26,7 +27,7 @@ fn Dosa.area(self) -> Int { @cells.count(cell => cell.depth() > 0) }
 
 test "a spiral spreads the puddle into a sheet with no gaps" {
   var dosa = Dosa.pour()
-  dosa.spiral(presses: 1, reach: 10)
+  dosa.spiral(:steady, reach: 10)
   expect dosa.cells.sum(cell => cell.wet) == 9000
   for spot in grid.spots.filter(spot => grid.distance_squared(spot) <= 11 * 11) {
     expect 13 <= dosa.cells[spot].wet <= 21
@@ -34,10 +35,10 @@ test "a spiral spreads the puddle into a sheet with no gaps" {
 }
 
 test "pressing harder makes a wider sheet" {
-  presses = each(0..3)
+  level = each(0..3)
   var lighter = Dosa.pour(), harder = Dosa.pour()
-  lighter.spiral(presses, reach: 18)
-  harder.spiral(presses + 1, reach: 18)
+  lighter.spiral(Pressure.all[level], reach: 18)
+  harder.spiral(Pressure.all[level + 1], reach: 18)
   expect harder.area() > lighter.area() + 100
 }
 
@@ -59,20 +60,20 @@ fn Dosa.is_torn(self) -> Bool { @cells.any(cell => cell.was_torn) }
 
 test "wet batter never tears, however hard it's pressed" {
   var dosa = Dosa.pour()
-  dosa.spiral(presses: 3, reach: 18)
+  dosa.spiral(:hard, reach: 18)
   expect not dosa.is_torn()
 }
 
 test "half-set batter bears a gentle ladle, and tears under a heavy one" {
-  presses = each(0..4)
+  pressure = each(Pressure.all)
   var dosa = puddle_cooked_for(5)
-  dosa.spiral(presses, reach: 8)
-  expect dosa.is_torn() == (presses >= 2)
+  dosa.spiral(pressure, reach: 8)
+  expect dosa.is_torn() == (pressure is :firm | :hard)
 }
 
 test "a tear leaves a hole and scraps, and all of the batter" {
   var dosa = puddle_cooked_for(8)
-  dosa.spiral(presses: 3, reach: 0)
+  dosa.spiral(:hard, reach: 0)
   expect dosa.cells[grid.center] == Cell { was_torn: true }
   expect dosa.cells.sum(cell => cell.scraps) == 25 * dosa.cells.count(cell => cell.was_torn)
   expect dosa.cells.sum(cell => cell.wet + cell.set + cell.scraps) == 9000

@@ -1,5 +1,6 @@
-import ./cook { make, new_kitchen, wait }
+import ./cook { dosa_in, make, measures_in, new_kitchen, press_to, torn_area, wait }
 import ./grid
+import ./ladle { Pressure }
 import ./orders { Dish, Width }
 
 test "the cool patch keeps while a plate is on show, and fades before the next pour" {
@@ -85,21 +86,20 @@ test "a puddle never gets a star, whenever it's served" {
   if each(true, false) { kitchen.adjust(:lift_or_lower) }
   for _ in 0..90 {
     wait(edit kitchen, 25)
-    :cooking(puddle) = kitchen.stage else panic("it has left the griddle")
-    measures = Measures.of(puddle.cells)
+    measures = measures_in(kitchen)
     for dish in Dish.all { expect verdict.stars(verdict.points(dish, measures)) == 0 }
   }
 }
 
 test "a puddle that's stirred but never widened stays within 16 cm, and gets no star" {
   var kitchen = new_kitchen()
-  for _ in 0..each(0..4) { kitchen.adjust(:press_harder) }
+  press_to(edit kitchen, each(Pressure.all))
   kitchen.pour()
   wait(edit kitchen, each(12, 100))
   kitchen.adjust(:lift_or_lower)
   for _ in 0..45 {
     wait(edit kitchen, 25)
-    measures = Measures.of(kitchen.dosa().cells)
+    measures = measures_in(kitchen)
     expect measures.diameter <= 16
     for dish in Dish.all { expect verdict.stars(verdict.points(dish, measures)) == 0 }
   }
@@ -130,7 +130,7 @@ test "bearing down on a set dosa cuts its rim off, which shrinks it" {
   var kitchen = new_kitchen()
   cook.spiral(edit kitchen, :medium)
   wait(edit kitchen, 200)
-  for _ in 0..2 { kitchen.adjust(:press_harder) }
+  press_to(edit kitchen, :hard)
   wait(edit kitchen, 40)
   kitchen.serve()
   expect kitchen.plates[0].measures.piece_count > 1 and kitchen.plates[0].measures.diameter < 24
@@ -161,20 +161,9 @@ test "half a minute of wild keys loses no batter, and what's left can be judged"
   expect plate.measures.torn_spots > 0 and plate.stars() == 0
 }
 
-fn Kitchen.dosa(self) -> Dosa {
-  :cooking(dosa) = @stage else panic("it has left the griddle")
-  dosa
-}
-
-// Returns the spots of the dosa on the griddle that have ever torn.
-fn Kitchen.torn_spots(self) -> Set<Spot> {
-  dosa = @dosa()
-  Set.of(grid.spots.filter(spot => dosa.cells[spot].was_torn))
-}
-
 test "at any moment of a slow spiral, easing off tears nothing more in the next tick" {
   var kitchen = new_kitchen(), spared = 0
-  for _ in 0..each(1..4) { kitchen.adjust(:press_harder) }
+  press_to(edit kitchen, each(Pressure.steady, :firm, :hard))
   kitchen.pour()
   for tick in 0..400 {
     if tick % 24 == 0 { kitchen.adjust(:widen) }
@@ -182,19 +171,20 @@ test "at any moment of a slow spiral, easing off tears nothing more in the next 
     eased.adjust(:ease_off)
     eased.tick()
     kitchen.tick()
-    expect kitchen.torn_spots().has_all(eased.torn_spots())
-    spared += kitchen.torn_spots().size - eased.torn_spots().size
+    (pressed, lighter) = (dosa_in(kitchen).cells, dosa_in(eased).cells)
+    expect grid.spots.all(spot => pressed[spot].was_torn or not lighter[spot].was_torn)
+    spared += torn_area(kitchen) - torn_area(eased)
   }
 
   expect spared > 0
 }
 
 test "a slow spiral tears less in all at a lighter pressure" {
-  counts = [0, 1, 2, 3].map(presses => {
+  counts = Pressure.all.map(pressure => {
     var kitchen = new_kitchen()
-    for _ in 0..presses { kitchen.adjust(:press_harder) }
+    press_to(edit kitchen, pressure)
     cook.spiral(edit kitchen, :small, beat: 24)
-    kitchen.torn_spots().size
+    torn_area(kitchen)
   })
 
   expect 0 < counts[0] < counts[1] < counts[2] < counts[3]
@@ -210,7 +200,7 @@ test "a dosa that's poured on the last one's patch lags behind one on fresh iron
   for tick in 1..=300 {
     used.tick()
     fresh.tick()
-    (slow, quick) = (used.dosa(), fresh.dosa())
+    (slow, quick) = (dosa_in(used), dosa_in(fresh))
     for spot in grid.spots {
       (behind, ahead) = (slow.cells[spot], quick.cells[spot])
       expect behind.set <= ahead.set and behind.browning <= ahead.browning
@@ -231,14 +221,14 @@ fn pour_and_lift(edit kitchen: Kitchen) {
 test "a binned dosa leaves its cool patch and the pressure, and nothing else" {
   var kitchen = new_kitchen()
   cook.prepare(edit kitchen, :masala, beat: 24)
-  expect kitchen.torn_spots().size > 0
+  expect torn_area(kitchen) > 0
   cooled = kitchen.griddle
   kitchen.bin()
   expect kitchen.griddle == cooled and cooled.iron[grid.center] < 200 * heat.degree
   expect kitchen.stage is :waiting and kitchen.turn() == 0 and kitchen.plates.is_empty()
   expect kitchen.ladle == Ladle.new(Dish.masala.width.pressure) and kitchen.binned == 1
   kitchen.pour()
-  expect kitchen.dosa().cells == Dosa.pour().cells
+  expect dosa_in(kitchen).cells == Dosa.pour().cells
 }
 
 test "there's nothing to bin before the pour, after a bin or once the dosa is served" {

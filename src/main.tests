@@ -179,7 +179,7 @@ fn type_moves(moves: Moves) -> Duration {
 // Makes the same dosa with no terminal and no clock.
 fn count_out_moves(moves: Moves) -> Kitchen {
   var kitchen = cook.new_kitchen()
-  for _ in 0..2 { kitchen.adjust(:press_harder) }
+  cook.press_to(edit kitchen, :firm)
   kitchen.pour()
   for (move, ticks) in moves {
     match move {
@@ -196,7 +196,8 @@ fn count_out_moves(moves: Moves) -> Kitchen {
 }
 
 fn shows_dosa(screen: tui.Frame, kitchen: Kitchen) -> Bool {
-  wanted = tiles.of_picture(scenes.plate(kitchen.plates[0].dosa.cells), (43, 22), :true_color)
+  wanted =
+    tiles.of_picture(scenes.plate(kitchen.plates[0].dosa.cells), tiles.picture_size, :true_color)
   tiles.places(tiles.of_frame(screen), wanted).size == 1
 }
 

@@ -1,13 +1,10 @@
 // Whole rush hours, played in the kitchen with no screen.
-import ./cook { new_kitchen, new_rush, wait }
+import ./cook { new_kitchen, new_rush, queue_in, wait }
 import ./grid
 import ./griddle { Flame }
 import ./kitchen { Kitchen, Plate }
 import ./measure { Measures }
 import ./payment { Payment }
-import ./queue { Queue }
-
-fn queue_in(kitchen: Kitchen) -> Queue { kitchen.queue else panic("it isn't a rush") }
 
 fn spiral_and_lift(edit kitchen: Kitchen, beat: Int = 8) {
   cook.spiral(edit kitchen, cook.order(kitchen).dish.width, beat)

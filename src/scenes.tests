@@ -4,7 +4,7 @@ import ./dosa { Dosa }
 import ./griddle { Flame, Griddle }
 import ./picture { Medium }
 import ./shapes { drawn, golden }
-import ./tiles { Tile }
+import ./tiles { Tile, picture_size }
 
 // Returns the picture with one symbol for each spot.
 fn symbols(scene: Picture) -> Text {
@@ -53,7 +53,7 @@ test "the griddle shows the last dosa's cool patch, and then the puddle and the 
 
 // Returns the color that the terminal is sent for each spot, when the picture is at its smallest.
 fn colors(scene: Picture, medium: Medium) -> List<Color> {
-  rows = tiles.of_picture(scene, (43, 22), medium)
+  rows = tiles.of_picture(scene, picture_size, medium)
   List.filled_by(grid.spot_count, spot => {
     (line, column) = (spot / 43, spot % 43)
     :colors(upper, lower) = rows[line / 2][column] else panic("it isn't drawn in color")
@@ -136,6 +136,16 @@ test "a scar is drawn at its own spot, and nowhere else" (index: u16) {
   }
 }
 
+// Returns each way in which a tear can mark this cell.
+fn marks_on(sound: Cell) -> List<Cell> {
+  [
+    Cell { was_torn: true },
+    Cell { scraps: 5 },
+    Cell { ..sound, was_torn: true },
+    Cell { ..sound, scraps: 5 },
+  ]
+}
+
 // The table's pictures are the smallest, and grow with the terminal.
 type PictureColumns = Int where 14 <= it <= 100
 
@@ -149,12 +159,7 @@ test "every mark of a tear shows where it is, at any size and in any medium" (
   rows = columns.ceil_div(2)
   var cells = List.filled(grid.spot_count, golden)
   whole = tiles.of_picture(plate(cells), (columns, rows), medium)
-  for mark in [
-    Cell { was_torn: true },
-    Cell { scraps: 5 },
-    Cell { ..golden, was_torn: true },
-    Cell { ..golden, scraps: 5 },
-  ] {
+  for mark in marks_on(golden) {
     cells[marked] = mark
     torn = tiles.of_picture(plate(cells), (columns, rows), medium)
     expect torn != whole
@@ -171,7 +176,7 @@ test "every mark of a tear shows where it is, at any size and in any medium" (
 test "a dosa has the same colors on the griddle as on its plate" {
   var kitchen = new_kitchen()
   cook.prepare(edit kitchen, :masala, beat: 24)
-  :cooking(dosa) = kitchen.stage else panic("it has left the griddle")
+  dosa = cook.dosa_in(kitchen)
   (bowl_x, bowl_y) = kitchen.ladle.position()
 
   // The background shows through a film, and the ladle covers what's under its rim.
@@ -291,17 +296,17 @@ test "in symbols, scars never hide the ladle" {
   var kitchen = new_kitchen()
   cook.spiral(edit kitchen, :giant, beat: 24)
   rim = spots_with('!', griddle(kitchen)) + spots_with('@', griddle(kitchen))
-  shown = tiles.of_picture(griddle(kitchen), (43, 22), :symbols)
+  shown = tiles.of_picture(griddle(kitchen), picture_size, :symbols)
   expect rim.size > 15
   for spot in rim {
-    row = (2 * (spot / 43) + 1) * 22 / (2 * 43)
+    row = (2 * (spot / 43) + 1) * picture_size.1 / (2 * 43)
     expect shown[row][spot % 43] is :symbol('!' | '@')
   }
 }
 
 // Returns the griddle's picture as it would be with no ladle.
 fn without_ladle(kitchen: Kitchen) -> Picture {
-  :cooking(dosa) = kitchen.stage else panic("it has left the griddle")
+  dosa = cook.dosa_in(kitchen)
   Picture.of(spot => {
     if not grid.is_on_griddle(spot) { return blank }
     is_guide = is_on_guide(spot, cook.order(kitchen).dish.width)
@@ -321,10 +326,10 @@ test "a lifted ladle shows, unlike a lowered one, over batter and over bare iron
 
   if not kitchen.ladle.is_lifted { kitchen.adjust(:lift_or_lower) }
   medium = each(Medium.all)
-  lifted = tiles.of_picture(griddle(kitchen), (43, 22), medium)
-  expect lifted != tiles.of_picture(without_ladle(kitchen), (43, 22), medium)
+  lifted = tiles.of_picture(griddle(kitchen), picture_size, medium)
+  expect lifted != tiles.of_picture(without_ladle(kitchen), picture_size, medium)
   kitchen.adjust(:lift_or_lower)
-  expect lifted != tiles.of_picture(griddle(kitchen), (43, 22), medium)
+  expect lifted != tiles.of_picture(griddle(kitchen), picture_size, medium)
 }
 
 type Taps = Int where 0 <= it <= 18
@@ -346,15 +351,6 @@ fn lowered_ladle(taps: Taps, steps: Steps) -> Ladle {
 fn lifted(take ladle: Ladle) -> Ladle {
   ladle.adjust(:lift_or_lower)
   ladle
-}
-
-fn marks_on(sound: Cell) -> List<Cell> {
-  [
-    Cell { was_torn: true },
-    Cell { scraps: 5 },
-    Cell { ..sound, was_torn: true },
-    Cell { ..sound, scraps: 5 },
-  ]
 }
 
 // Returns the tiles, row after row, of these cells on evenly heated iron.

@@ -2,6 +2,9 @@
 import extra/tui { Color, Frame, Style }
 import ./picture { Medium, Picture }
 
+// The columns and rows of the large picture, on a terminal of 80 by 24.
+pub const picture_size = (43, 22)
+
 // A half block shows two colors. Any other character is a symbol, which may be in reverse video.
 pub type Tile = colors(upper: Color, lower: Color) | symbol(Char) | reversed(Char)
 

@@ -117,7 +117,7 @@ const beats = [9, 6, 24, 8, 4, 10]
 fn Player.cook_and_serve(edit self) -> Dosa {
   edit kitchen = @app.kitchen
   cook.prepare(edit kitchen, cook.order(kitchen).dish, beats[kitchen.plates.size])
-  :cooking(made) = copy kitchen.stage else panic("it has left the griddle")
+  made = cook.dosa_in(kitchen)
   @press("\r")
   made
 }
@@ -133,8 +133,7 @@ fn Player.serve_breakfast(edit self) -> List<Dosa> {
   made
 }
 
-// The columns and rows of a plate's picture on a terminal of 80 by 24.
-const close_up_size = (43, 22)
+// The columns and rows of a picture on a breakfast's table, on a terminal of 80 by 24.
 const table_size = (18, 9)
 
 // Returns each place where the screen shows this dosa on a leaf.
@@ -158,7 +157,7 @@ table star_row(points: Int) -> Str {
 fn Player.expect_review(edit self, made: Dosa, turn: Size) {
   for medium in Medium.all {
     @medium = medium
-    expect @places_of(made, close_up_size).size == 1
+    expect @places_of(made, tiles.picture_size).size == 1
   }
 
   screen = @screen()
@@ -221,7 +220,8 @@ test "a good dosa of the wrong kind is judged against what was ordered" {
 test "a dosa with one small tear doesn't look whole in symbols, close up or on the table" {
   var player = Player.new()
   expect cook.make(edit player.app.kitchen, :paper, beat: 9).torn_spots == 1
-  (keys, (columns, rows)) = each((Text(""), close_up_size), (" " + " \r ".repeat(5), table_size))
+  (keys, (columns, rows)) =
+    each((Text(""), tiles.picture_size), (" " + " \r ".repeat(5), table_size))
   player.press(keys)
   (left_edge, top) = player.places_of(copy player.app.kitchen.plates[0].dosa, (columns, rows))[0]
   shown = tiles.of_frame(player.frame())[top..][..rows]
@@ -831,8 +831,7 @@ test "B bins a torn dosa, lifted or lowered, and the next starts afresh at the s
   player.press("sss {right.repeat(3)}")
   player.wait(150)
   if each(true, false) { player.press(" ") }
-  :cooking(torn) = copy player.app.kitchen.stage else panic("it has left the griddle")
-  expect Measures.of(torn.cells).torn_spots == 48 and player.griddle_symbols().contains("x")
+  expect cook.torn_area(player.app.kitchen) == 48 and player.griddle_symbols().contains("x")
   player.press("B")
   expect Set.of(player.griddle_symbols().char_list()) == Set.of([' ', '.', '\''])
   expect player.screen().contains("Pressure ███████████████ hard")
@@ -930,13 +929,6 @@ test "r works again after a bin, and the rush starts with an empty bin" {
   expect player.screen().contains("the rush is over") and not player.screen().contains("bin")
 }
 
-fn Player.dosa(self) -> Dosa {
-  :cooking(dosa) = @app.kitchen.stage else panic("it has left the griddle")
-  dosa
-}
-
-fn Player.torn_spots(self) -> Int { Measures.of(@dosa().cells).torn_spots }
-
 test "on hot iron, the ladle is red for half a second before it tears" {
   (keys, taps, tearing_tick) = each(("sss ", 0, 48), ("2ss ", 4, 55))
   var player = Player.in_rush()
@@ -948,11 +940,11 @@ test "on hot iron, the ladle is red for half a second before it tears" {
   for _ in 0..13 {
     player.wait(1)
     expect player.griddle_symbols().contains("!") and player.screen().contains("It's dragging!")
-    expect player.torn_spots() == 0
+    expect cook.torn_area(player.app.kitchen) == 0
   }
 
   player.wait(1)
-  expect player.torn_spots() > 0
+  expect cook.torn_area(player.app.kitchen) > 0
 }
 
 // Returns the cue, with its lines joined. It's all that's below the gauges in a rush.
@@ -1020,12 +1012,12 @@ test "in a rush, q pauses, and then quits" {
   var player = Player.in_rush()
   player.press(" ")
   player.wait(50)
-  before = player.dosa().cells
+  before = cook.dosa_in(player.app.kitchen).cells
   player.press("q")
   expect not player.session.has_quit() and player.screen().contains("Paused")
   player.wait(100)
   player.press("p")
-  expect player.dosa().cells == before and player.shown_queue() == ">1:38s 2:38s"
+  expect cook.dosa_in(player.app.kitchen).cells == before and player.shown_queue() == ">1:38s 2:38s"
   player.press("Q")
   expect not player.session.has_quit()
   player.press("q")
