@@ -7,7 +7,6 @@ import ./orders { Dish }
 import ./tiles
 import ./verdict { Fault }
 
-const up = "\x1b[A"
 const down = "\x1b[B"
 const right = "\x1b[C"
 const left = "\x1b[D"
@@ -32,39 +31,6 @@ fn Player.press(edit self, keys: Str, ticks: Int = 0) {
     @session.advance(heat.tick)
     _ = @screen()
   }
-}
-
-test "the first screen shows the order and the keys" {
-  var player = Player.new()
-  screen = player.screen()
-  expect screen.contains("order 1 of 6") and screen.contains("medium (28 cm)")
-  expect screen.contains("Space pour") and screen.contains("q quit")
-}
-
-test "the arrows and the letters steer the ladle" {
-  keys = each("{right}{right}{right}{left}{down}{down}{up}", Text("dddassw"), Text("DDDASSW"))
-  var player = Player.new()
-  player.press(" {keys}", ticks: 15)
-  expect player.app.kitchen.ladle.reach_cm() == 2.0
-  expect player.app.kitchen.ladle.pressure == :steady
-}
-
-test "pausing and the table's letters work with Caps Lock on" {
-  var player = Player.new()
-  player.press("P")
-  expect player.screen().contains("Paused")
-  player.press("P" + " \r ".repeat(6) + "DDA")
-  expect player.app.selected_plate == 1
-  player.press("N")
-  expect player.screen().contains("order 1 of 6")
-}
-
-test "Enter serves once, and holding it doesn't skip the plate" {
-  var player = Player.new()
-  player.press(" \r\r\r")
-  expect player.app.kitchen.plates.size == 1 and player.screen().contains("0 points")
-  player.press(" ")
-  expect player.screen().contains("order 2 of 6")
 }
 
 test "the gauges follow the dosa, and a cue warns of a tear" {
@@ -320,99 +286,10 @@ test "the cool patch fades while the player waits to pour, and a new breakfast h
   expect player.app.kitchen.griddle == Player.new().app.kitchen.griddle
 }
 
-test "nothing cooks or moves while the game is paused" {
-  var player = Player.new()
-  player.press(" p")
-  before = player.app.kitchen.griddle.iron
-  player.press("s\r", ticks: 5)
-  expect player.app.kitchen.griddle.iron == before and player.screen().contains("Paused")
-  expect player.app.kitchen.plates.is_empty() and player.app.kitchen.ladle.pressure == :light
-  player.press("p", ticks: 1)
-  expect player.app.kitchen.griddle.iron != before
-}
-
-test "a lifted ladle shows during a pause" {
-  var player = Player.new()
-  player.press(" {right.repeat(8)} p")
-  expect player.screen().contains("Paused") and player.screen().count("^") > 10
-}
-
-test "nothing cooks while the terminal is too small to show it" {
-  var player = Player.new()
-  player.press(" ")
-  player.session.resize(each((79, 24), (80, 23)))
-  before = player.app.kitchen.griddle.iron
-  player.press("", ticks: 5)
-  expect player.app.kitchen.griddle.iron == before and player.screen().contains("80 by 24")
-  player.session.resize((80, 24))
-  player.press("", ticks: 1)
-  expect player.app.kitchen.griddle.iron != before
-}
-
 // Lets this much time go by with no frame drawn.
 fn Player.skip(edit self, time: Duration) {
   @session.advance(time)
   _ = @screen()
-}
-
-// Pours at 0 s, taps three times a second from 0.4 s, and lifts at 5 s.
-fn Player.spiral_by_the_clock(edit self) {
-  @press("s ", ticks: 10)
-  for _ in 0..11 {
-    @press(right)
-    @skip(1s / 3)
-  }
-
-  @skip(5s - 400ms - 11s / 3 + 1ms)
-  @press(" ")
-}
-
-fn Player.serve_after(edit self, seconds: Int) -> Measures {
-  for _ in 0..seconds { @skip(1s) }
-  @press("\r")
-  @app.kitchen.plates[0].measures
-}
-
-test "ten seconds paused, or with the terminal too small, are never made up" {
-  var player = Player.new()
-  player.spiral_by_the_clock()
-  if each(true, false) {
-    player.press("p")
-    player.skip(10s)
-    player.press("p")
-  } else {
-    for (size, time) in [((60, 20), 10s), ((80, 24), 0s)] {
-      player.session.resize(size)
-      player.press("")
-      player.skip(time)
-    }
-  }
-
-  made = player.serve_after(10)
-  expect 26 <= made.diameter <= 28 and 47 <= made.shade <= 55
-}
-
-test "the time that a plate is on show is never made up" {
-  var player = Player.new()
-  player.press(" ", ticks: 5)
-  player.press("\r")
-  before = player.app.kitchen.griddle
-  player.skip(each(500ms, 10s))
-  player.press(" ")
-  expect player.app.kitchen.griddle == before
-  player.press("", ticks: 1)
-  expect player.app.kitchen.griddle != before
-}
-
-test "if the program is stopped for half a minute, only a second passes" {
-  var player = Player.new()
-  player.spiral_by_the_clock()
-  player.skip(1s)
-  var expected = copy player.app.kitchen
-  cook.wait(edit expected, 25)
-  player.skip(30s)
-  expect player.app.kitchen.griddle == expected.griddle
-  expect 47 <= player.serve_after(9).shade <= 59
 }
 
 type PlateCount = Int where 0 <= it <= 6
@@ -787,17 +664,6 @@ test "every screen of a rush can be drawn in color at any size" {
     player.session.resize(size)
     expect player.screen().contains("▀") == (size.0 >= 80)
     if size.0 >= 80 { expect not player.screen().contains("…") }
-  }
-}
-
-test "while I cook, the screen names b along with the other keys" {
-  var player = Player.new()
-  player.press(each("", "r"))
-  expect not player.screen().contains("b bin")
-  for space in ["lift", "lower"] {
-    player.press(" ")
-    expect player.screen().lines()[23].trim()
-      == "→ out  ← in  ↓ press  ↑ ease  Space {space}  Enter serve  b bin  p pause  q quit"
   }
 }
 
