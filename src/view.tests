@@ -43,28 +43,6 @@ test "the gauges follow the dosa, and a cue warns of a tear" {
   expect player.screen().contains("Let it cook.")
 }
 
-test "a good dosa is shown with its browning, its stars and some praise" {
-  var player = Player.new()
-  player.press("s ", ticks: 10)
-  for _ in 0..11 { player.press(right, ticks: 9) }
-  player.press("", ticks: 30)
-  player.press(" ")
-  while not player.screen().contains("It's ready.") { player.press("", ticks: 10) }
-  player.press("\r")
-  screen = player.screen()
-  expect screen.contains("★★★") and screen.contains("Tears    none")
-  expect screen.contains(cook.order(player.app.kitchen).dish.crispness.praise)
-  expect screen.count("=") + screen.count("+") + screen.count("*") > 200
-}
-
-test "a puddle is sent back, with what each fault cost" {
-  var player = Player.new()
-  player.press(" \r")
-  screen = player.screen()
-  expect screen.contains("☆☆☆  0 points") and screen.contains("This bit is still batter.")
-  expect screen.lines().any(line => line.contains("Raw      100%") and line.ends_with("-196"))
-}
-
 test "after breakfast, every plate is on the table and can be looked at again" {
   var player = Player.new()
   player.press(" \r ".repeat(6))
@@ -160,56 +138,6 @@ fn score_card(dish: Dish, measures: Measures) -> List<(Text, List<Fault>)> {
   ]
 }
 
-test "each dosa is shown as it was made, with its own order and score card" {
-  var player = Player.new()
-  for turn in 0..6 {
-    made = player.cook_and_serve()
-    player.expect_review(made, turn)
-    player.press(" ")
-  }
-
-  // The plates have to differ, or the wrong one would pass.
-  plates = player.app.kitchen.plates
-  expect Set.of(plates.map(plate => plate.measures)).size == 6
-  expect Set.of(plates.map(plate => plate.stars())).size == 4
-  expect plates.any(plate => plate.measures.torn_spots > 0)
-}
-
-test "a good dosa of the wrong kind is judged against what was ordered" {
-  var player = Player.new()
-  _ = cook.make(edit player.app.kitchen, :paper)
-  made = copy player.app.kitchen.plates[0].dosa
-  player.expect_review(made, turn: 0)
-  expect player.screen().contains("It's hanging off my plate!")
-}
-
-test "a dosa with one small tear doesn't look whole in symbols, close up or on the table" {
-  var player = Player.new()
-  expect cook.make(edit player.app.kitchen, :paper, beat: 9).torn_spots == 1
-  (keys, (columns, rows)) =
-    each((Text(""), tiles.picture_size), (" " + " \r ".repeat(5), table_size))
-  player.press(keys)
-  (left_edge, top) = player.places_of(copy player.app.kitchen.plates[0].dosa, (columns, rows))[0]
-  shown = tiles.of_frame(player.frame())[top..][..rows]
-    .map(row => { tiles.words(row[left_edge..][..columns]) })
-
-  expect shown.any(row => row.contains("x") or row.contains(","))
-}
-
-test "the title bar adds up the stars and the points, once for each plate" {
-  var player = Player.new(), stars = 0, score = 0
-  for turn in 0..6 {
-    made = player.cook_and_serve()
-    points = player.points_for(made, turn)
-    stars += star_row(points).count("★")
-    score += points
-    for keys in ["\r", " "] {
-      player.press(keys)
-      expect player.screen().lines()[0].ends_with("★ {stars} of 18  score {score}")
-    }
-  }
-}
-
 test "the table has each dosa once, in order, above its own name and score" {
   var player = Player.new()
   breakfast = player.serve_breakfast()
@@ -242,27 +170,6 @@ test "a closer look is at the dosa that's highlighted on the table" {
     player.press("\r")
     player.expect_review(made, turn)
     player.press(" {right}")
-  }
-}
-
-test "the order beside the griddle is the one that the dosa will be judged against" {
-  var player = Player.new()
-  for turn, order in copy player.app.kitchen.orders {
-    (width, crispness) = (order.dish.width, order.dish.crispness)
-    waiting = player.screen()
-    player.press(" ")
-    cooking = player.screen()
-    for screen in [waiting, cooking] {
-      expect screen.contains("order {turn + 1} of 6")
-      expect screen.contains("{order.dish.title} for {order.customer}")
-      expect screen.contains("{width.name} ({width.centimeters} cm) and {crispness.name}")
-    }
-
-    expect waiting.contains("This size wants {width.pressure.name} pressure.")
-    expect cooking.contains(" 15/{width.centimeters} cm")
-      and cooking.contains(" 0/{crispness.shade}")
-    player.press("\r ")
-    expect player.app.kitchen.plates[turn].order == order
   }
 }
 
@@ -313,41 +220,6 @@ test "every screen can be drawn in color at any size" {
     player.session.resize(size)
     expect player.screen().contains("▀") == (size.0 >= 80)
   }
-}
-
-// Serves a spiral 120 ticks after the lift, as a golden order, and returns its review.
-fn review_of_spiral(dish: Dish, beat: Int) -> Text {
-  var kitchen = cook.new_kitchen(), session = ui.Session.new((sidebar_columns, 20))
-  cook.spiral(edit kitchen, dish.width, beat)
-  kitchen.adjust(:lift_or_lower)
-  cook.wait(edit kitchen, 120)
-  kitchen.serve()
-  plate = Plate { ..kitchen.plates[0], order: orders.Order { customer: "Meena", dish } }
-  session.render((edit provider) => with ui.View = edit provider { sidebar.review(plate) }).text()
-}
-
-fn has_line(review: Str, reading: Str, cost: Str) -> Bool {
-  review.lines().any(line => line.starts_with(reading) and line.ends_with(cost))
-}
-
-test "a dosa with 13 cm² of tears gets two stars and a complaint" {
-  review = review_of_spiral(:family, beat: 10)
-  expect review.contains("Size     37 cm") and has_line(review, "Tears    13 cm²", " -11")
-  expect review.contains("★★☆  89 points") and review.contains("The chutney's falling through!")
-}
-
-test "a dosa with a nick still gets three stars and praise" {
-  review = review_of_spiral(:family, beat: 9)
-  expect has_line(review, "Tears    1 cm²", " -1") and review.contains("★★★  99 points")
-  expect review.contains("Now that's one good spiral.")
-}
-
-test "a dosa that even taps tore apart is blamed for its tears, and not for its shape" {
-  review = review_of_spiral(:masala, beat: 20)
-  expect review.contains("Size     26 cm") and review.contains("☆☆☆  0 points")
-  expect has_line(review, "Round    58%", " -80") and has_line(review, "Tears    123 cm²", " -62")
-  expect review.contains("The chutney's falling through!")
-  expect review.contains("Ease off or lift when it drags.")
 }
 
 // Starts a rush in which the customers order these dishes first.

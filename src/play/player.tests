@@ -3,6 +3,7 @@ import extra/term_ui as ui
 import extra/tui { Frame }
 import /src/app { App }
 import /src/cook
+import /src/dosa { Dosa }
 import /src/heat { tick, ticks_per_second }
 import /src/ladle { Pressure }
 import /src/orders { Dish, Width }
@@ -107,4 +108,18 @@ pub const golden_ticks = 240
 // This is the quickest way through some orders. Six of them lead to a breakfast's table.
 pub fn Player.serve_puddles(edit self, count: Int) {
   for _ in 0..count { @play([:pour, :serve, :go_on]) }
+}
+
+// The ticks between taps for each of breakfast's orders. Some are rushed or slow, so that the marks
+// differ.
+const beats = [9, 6, 24, 8, 4, 10]
+
+// Has the cook make breakfast's current order, with no frames, and then serves it. Returns the dosa
+// as it last lay on the griddle.
+pub fn Player.cook_and_serve(edit self) -> Dosa {
+  edit kitchen = @app.kitchen
+  cook.prepare(edit kitchen, cook.order(kitchen).dish, beats[kitchen.plates.size])
+  made = cook.dosa_in(kitchen)
+  @play([:serve])
+  made
 }
