@@ -53,3 +53,9 @@ pub fn words(row: [Tile]) -> Text {
 
   text.trim()
 }
+
+// Returns the text that's in reverse video, as the selected dish is at the table.
+pub fn highlighted(frame: Frame) -> Text {
+  runs = frame.runs().flat_map(row => row.filter(run => run.style.reverse))
+  runs.map(run => run.text).join("").trim()
+}

@@ -1,7 +1,6 @@
 // A Session runs the view with no terminal.
 import ./cook
 import ./dosa { Dosa }
-import ./griddle { Griddle }
 import ./measure { Measures }
 import ./orders { Dish }
 import ./tiles
@@ -43,17 +42,6 @@ test "the gauges follow the dosa, and a cue warns of a tear" {
   expect player.screen().contains("Let it cook.")
 }
 
-test "after breakfast, every plate is on the table and can be looked at again" {
-  var player = Player.new()
-  player.press(" \r ".repeat(6))
-  orders = player.app.kitchen.orders
-  for order in orders { expect player.screen().contains(order.dish.title) }
-  player.press("{left}{left}{right}\r")
-  expect player.screen().contains("{orders[5].dish.title} for {orders[5].customer}")
-  player.press(" n")
-  expect player.screen().contains("order 1 of 6") and player.app.kitchen.orders != orders
-}
-
 // The ticks between presses for each order. Some are rushed or slow, so that the marks differ.
 const beats = [9, 6, 24, 8, 4, 10]
 
@@ -65,20 +53,6 @@ fn Player.cook_and_serve(edit self) -> Dosa {
   @press("\r")
   made
 }
-
-// Returns the six dosas, and leaves the table on the screen.
-fn Player.serve_breakfast(edit self) -> List<Dosa> {
-  var made = List<Dosa>()
-  for _ in 0..6 {
-    made.push(@cook_and_serve())
-    @press(" ")
-  }
-
-  made
-}
-
-// The columns and rows of a picture on a breakfast's table, on a terminal of 80 by 24.
-const table_size = (18, 9)
 
 // Returns each place where the screen shows this dosa on a leaf.
 fn Player.places_of(edit self, made: Dosa, size: (Int, Int)) -> List<(Int, Int)> {
@@ -136,41 +110,6 @@ fn score_card(dish: Dish, measures: Measures) -> List<(Text, List<Fault>)> {
     ("Burnt    {measures.burnt}%", [:burnt]),
     ("Tears    {tears}", [:torn]),
   ]
-}
-
-test "the table has each dosa once, in order, above its own name and score" {
-  var player = Player.new()
-  breakfast = player.serve_breakfast()
-  for medium in Medium.all {
-    player.medium = medium
-    screen = tiles.of_frame(player.frame())
-    var corners = List<(Int, Int)>()
-    for turn, made in breakfast {
-      places = player.places_of(made, table_size)
-      expect places.size == 1
-      (column, row) = places[0]
-      corners.push((row, column))
-      below = screen[row + table_size.1..].map(line => tiles.words(line[column..][..table_size.0]))
-      points = player.points_for(made, turn)
-      expect below[0] == player.app.kitchen.orders[turn].dish.title
-      expect below[1] == "{star_row(points)} {points}"
-    }
-
-    expect corners.is_sorted()
-  }
-}
-
-test "a closer look is at the dosa that's highlighted on the table" {
-  var player = Player.new()
-  breakfast = player.serve_breakfast()
-  for turn, made in breakfast {
-    highlighted = player.frame().runs().flat_map(row => row.filter(run => run.style.reverse))
-    expect highlighted.map(run => run.text).join("").trim()
-      == player.app.kitchen.orders[turn].dish.title
-    player.press("\r")
-    player.expect_review(made, turn)
-    player.press(" {right}")
-  }
 }
 
 fn Player.shown_degrees(edit self) -> Int {
@@ -415,26 +354,6 @@ test "a queue of all ten fits 80 by 24, whoever is chosen, before and after the 
   expect player.screen().contains("or lift.") and not player.screen().contains("…")
 }
 
-test "r starts a rush before a breakfast's first pour, and from either table, on fresh iron" {
-  var player = Player.new()
-  player.press(each(Text(""), " \r ".repeat(6), Text("r1")), ticks: 5)
-  if player.app.kitchen.queue is not none { player.wait(3000) }
-  earlier = copy player.app.kitchen.orders
-  expect player.screen().contains("r rush hour")
-  player.press(each("r", "R"))
-  expect player.shown_queue() == ">1:40s 2:40s" and player.app.kitchen.orders != earlier
-  expect player.app.kitchen.griddle == Griddle.new()
-  expect player.screen().contains("medium flame") and player.screen().contains("takings 0 rupees")
-}
-
-test "r does nothing once a dosa is cooking or served, in a pause or during a rush" {
-  var player = Player.new()
-  player.press(each(" ", " \r", " \r ", "p", "r", "r ", "r \r", " b ", " \r  b", "r b"))
-  before = player.screen()
-  player.press("r")
-  expect player.screen() == before and not before.contains("r rush hour")
-}
-
 const rush_table_size = (14, 7)
 
 // Returns the three lines under each place at a rush's table, after checking its picture.
@@ -455,61 +374,6 @@ fn Player.captions(edit self) -> List<List<Text>> {
   }
 
   captions
-}
-
-test "a rush in which nothing is pressed ends by itself, with ten empty leaves" {
-  var player = Player.in_rush()
-  player.medium = each(Medium.all)
-  player.wait(2999)
-  expect player.shown_queue() == ">10:0s"
-  player.wait(1)
-  screen = player.screen()
-  expect screen.contains("takings 0 rupees  best 0 rupees") and not screen.contains("…")
-  expect player.captions().all(caption => caption[1] == "left")
-  player.press("\r")
-  expect player.screen() == screen
-  player.press("n")
-  expect player.screen().contains("order 1 of 6") and not player.screen().contains("rupee")
-}
-
-test "a rush's table is in order of arrival, and each dosa can be looked at again" {
-  var player = Player.in_rush([:kal, :plain])
-  player.press("\t")
-  player.medium_spiral()
-  player.wait(240)
-  player.press("\r  \r ")
-  player.wait(3000)
-  for medium in Medium.all {
-    player.medium = medium
-    expect player.captions()[..3] == [
-      ["Kal dosa", "☆☆☆ 0", "0 rupees"],
-      ["Plain dosa", "★★★ 99", "50 + 25 tip"],
-      ["Benne dosa", "left", ""],
-    ]
-  }
-
-  plates = copy player.app.kitchen.plates
-  player.press("\r")
-  player.expect_review(plates[1].dosa, turn: 0)
-  player.press(" {left.repeat(9)}\r")
-  player.expect_review(plates[0].dosa, turn: 1)
-  expect player.screen().contains("Tip      25 rupees")
-}
-
-test "the table waits for the last plate, and shows the best rush even after a breakfast" {
-  var player = Player.in_rush()
-  cook.work_the_rush(edit player.app.kitchen, usual: :high, wide: :medium)
-  player.wait(100)
-  expect player.screen().contains("Space see the table")
-  player.press(" ")
-  expect player.screen().contains("takings 770 rupees  best 770 rupees")
-  expect player.captions().all(caption => caption[1].starts_with("★★★"))
-
-  player.press("n" + " \r ".repeat(6) + "r")
-  player.app.kitchen = cook.new_rush()
-  cook.work_the_rush(edit player.app.kitchen, usual: :medium, wide: :medium)
-  player.press(" ")
-  expect player.screen().contains("takings 399 rupees  best 770 rupees")
 }
 
 test "whatever is typed in a rush, no text is cut off at 80 by 24" (

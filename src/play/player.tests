@@ -105,6 +105,9 @@ pub fn Player.spiral(edit self, width: Width, beat: Int = 8) {
 // After its lift, a medium spiral on fresh iron is golden in this many ticks.
 pub const golden_ticks = 240
 
+// The last customer leaves this many ticks into a rush.
+pub const rush_ticks = 3000
+
 // This is the quickest way through some orders. Six of them lead to a breakfast's table.
 pub fn Player.serve_puddles(edit self, count: Int) {
   for _ in 0..count { @play([:pour, :serve, :go_on]) }
