@@ -4,12 +4,9 @@ import ./dosa { Dosa }
 import ./measure { Measures }
 import ./orders { Dish }
 import ./tiles
-import ./verdict { Fault }
 
 const down = "\x1b[B"
 const right = "\x1b[C"
-const left = "\x1b[D"
-
 type Player { app: App, session: ui.Session, medium: Medium = :symbols }
 
 fn Player.new() -> Player {
@@ -58,58 +55,6 @@ fn Player.cook_and_serve(edit self) -> Dosa {
 fn Player.places_of(edit self, made: Dosa, size: (Int, Int)) -> List<(Int, Int)> {
   screen = tiles.of_frame(@frame())
   tiles.places(screen, tiles.of_picture(scenes.plate(made.cells), size, @medium))
-}
-
-// Judges a dosa against an order afresh, without looking at the plates.
-fn Player.points_for(self, made: Dosa, turn: Size) -> Int {
-  verdict.points(@app.kitchen.orders[turn].dish, Measures.of(made.cells))
-}
-
-table star_row(points: Int) -> Str {
-  90..=100 => "★★★"
-  70..=89  => "★★☆"
-  40..=69  => "★☆☆"
-  else     => "☆☆☆"
-}
-
-fn Player.expect_review(edit self, made: Dosa, turn: Size) {
-  for medium in Medium.all {
-    @medium = medium
-    expect @places_of(made, tiles.picture_size).size == 1
-  }
-
-  screen = @screen()
-  (order, points) = (@app.kitchen.orders[turn], @points_for(made, turn))
-  measures = Measures.of(made.cells)
-  expect screen.contains("{order.dish.title} for {order.customer}")
-  expect screen.contains("{star_row(points)}  {points} points")
-  for (reading, faults) in score_card(order.dish, measures) {
-    cost = faults.sum(fault => fault.cost(order.dish, measures))
-    ending = if cost > 0 { " -{cost}" } else { reading }
-    expect screen.lines().any(line => line.contains(reading) and line.ends_with(ending))
-  }
-
-  worst = verdict.worst_fault(order.dish, measures)
-  expect screen.contains(order.dish.crispness.praise) == (points >= 90)
-  for fault in Fault.all {
-    expect screen.contains(fault.advice) == (worst == fault)
-    expect screen.contains(fault.complaint) == (worst == fault and points < 90)
-  }
-}
-
-// Returns how each line should start, and the faults whose cost it should end with.
-fn score_card(dish: Dish, measures: Measures) -> List<(Text, List<Fault>)> {
-  pieces = measures.piece_count.with_noun("piece", "pieces")
-  tears = if measures.torn_spots == 0 { "none" } else { "{measures.torn_spots} cm², {pieces}" }
-  [
-    ("Size     {measures.diameter} cm", [:small, :large]),
-    ("Round    {measures.roundness}%", [:lopsided]),
-    ("Even     {measures.evenness}%", [:lumpy]),
-    ("Browning {measures.shade}, wanted {dish.crispness.shade}", [:pale, :dark]),
-    ("Raw      {measures.raw}%", [:raw]),
-    ("Burnt    {measures.burnt}%", [:burnt]),
-    ("Tears    {tears}", [:torn]),
-  ]
 }
 
 fn Player.shown_degrees(edit self) -> Int {
@@ -176,11 +121,6 @@ fn Player.wait(edit self, ticks: Int) {
   @skip(heat.tick * (ticks % 25))
 }
 
-fn Player.medium_spiral(edit self) {
-  @press("s")
-  @spiral()
-}
-
 fn Player.spiral(edit self) {
   @press(" ", ticks: 10)
   for _ in 0..11 { @press(right, ticks: 8) }
@@ -214,71 +154,6 @@ fn Player.shown_queue(edit self, is_crowded: Bool = false) -> Text {
   shown.join(" ")
 }
 
-test "the queue is shown in order of arrival, and stands still whenever time does" {
-  var player = Player.in_rush()
-  player.medium = each(Medium.all)
-  expect player.shown_queue() == ">1:40s 2:40s"
-  player.wait(500)
-  player.press("p3\t")
-  player.wait(1500)
-  expect player.shown_queue() == ">1:20s 2:20s 3:30s 4:40s"
-  player.press("p")
-  for (size, ticks) in [((60, 20), 1500), ((80, 24), 499)] {
-    player.session.resize(size)
-    player.press("")
-    player.wait(ticks)
-  }
-
-  expect player.shown_queue() == ">1:0s 2:0s 3:10s 4:20s 5:30s"
-  expect player.screen().contains("medium flame")
-  player.wait(1)
-  expect player.shown_queue() == ">3:10s 4:20s 5:30s 6:40s"
-}
-
-test "Tab moves the choice, the ring and the hint, but not the pressure, and not after the pour" {
-  var player = Player.in_rush([:kal, :paper])
-  small_ring = player.screen().count("'")
-  expect player.screen().contains("This size wants light pressure.")
-  player.press("s\t")
-  screen = player.screen()
-  expect player.shown_queue() == "1:40s >2:40s" and screen.count("'") > small_ring
-  expect screen.contains("This size wants hard pressure.") and screen.contains(" steady")
-  player.press("\t")
-  expect player.shown_queue() == ">1:40s 2:40s" and player.screen().count("'") == small_ring
-  player.press("\t \t")
-  expect player.shown_queue() == "1:40s >2:40s" and player.screen().contains(" 15/37 cm")
-}
-
-test "the score card shows the payment and the tip, and the queue waits while it's on show" {
-  var player = Player.in_rush([:kal, :plain])
-  player.press("\t")
-  player.medium_spiral()
-  player.press("\t")
-  player.wait(240)
-  player.press("\r")
-  player.expect_review(copy player.app.kitchen.plates[0].dosa, turn: 1)
-  card = player.screen()
-  expect card.contains("99 points") and card.contains("takings 75 rupees")
-  expect card.contains("Payment  50 rupees") and card.contains("Tip      25 rupees")
-  player.wait(2000)
-  player.press(" ")
-  expect player.shown_queue() == ">1:25s 3:35s" and player.screen().contains("takings 75 rupees")
-  expect player.app.kitchen.queue is some(queue) and queue.patience_left(0) == 632
-}
-
-test "with nobody there, there's no ring and no pouring, and time runs on" {
-  var player = Player.in_rush()
-  player.press(" \r  \r ")
-  player.wait(249)
-  before = player.screen()
-  expect before.contains("Nobody is waiting.") and before.count("'") == 0
-  player.press(" \t")
-  expect player.screen() == before
-  player.wait(1)
-  player.press(" ")
-  expect player.shown_queue() == ">3:40s" and player.screen().contains("Enter serve")
-}
-
 test "1, 2 and 3 set the flame before and after the pour, and it stays set between orders" {
   (key, flame, least, most) = each(("3", "high", 304, 307), ("1", "low", 197, 199))
   var player = Player.in_rush()
@@ -301,57 +176,6 @@ test "at breakfast, 1, 2, 3 and Tab do nothing, and there's no money" {
     expect player.screen() == control.screen() and not player.screen().contains("rupee")
     expect player.app.kitchen.griddle == control.app.kitchen.griddle
   }
-}
-
-test "a queue of five fits 80 by 24 with any names, before and after the pour" {
-  var player = Player.new(), placed = cook.new_rush().orders
-  dish = each(Dish.all)
-  for edit order in placed { order = orders.Order { customer: "Lakshmi", dish } }
-  player.app.kitchen = Kitchen.rush_hour(placed)
-  cook.wait(edit player.app.kitchen, 750)
-  expect player.screen().contains("widen the spiral.")
-  for (keys, ticks) in [("", 0), ("sss ", 100), ("\r", 0), (" ", 0)] {
-    player.press(keys)
-    player.wait(ticks)
-    expect not player.screen().contains("…")
-  }
-}
-
-// Keeps the first customers by pouring for each as they come, and binning it.
-fn Player.keep_customers(edit self, count: Size) {
-  edit kitchen = @app.kitchen
-  for customer in 0..count {
-    if customer >= 2 { cook.wait(edit kitchen, 250) }
-    while kitchen.turn() != customer { kitchen.choose_next() }
-    kitchen.pour()
-    kitchen.bin()
-  }
-}
-
-test "a sixth customer makes the queue a line each, until someone is served" {
-  var player = Player.in_rush()
-  player.keep_customers(6)
-  expect player.shown_queue(is_crowded: true) == "1:0s 2:0s 3:10s 4:20s 5:30s >6:40s"
-  player.press(" \r ")
-  expect player.shown_queue() == ">1:0s 2:0s 3:10s 4:20s 5:30s"
-}
-
-test "a queue of all ten fits 80 by 24, whoever is chosen, before and after the pour" {
-  var player = Player.in_rush()
-  player.medium = each(Medium.all)
-  player.keep_customers(10)
-  everyone = "1:0s 2:0s 3:0s 4:0s 5:0s 6:0s 7:10s 8:20s 9:30s 10:40s"
-  for chosen in 1..=10 {
-    player.press("\t")
-    shown = player.shown_queue(is_crowded: true)
-    expect shown.replace(">", "") == everyone and shown.contains(">{chosen}:")
-    expect player.screen().contains("widen the spiral.") and not player.screen().contains("…")
-  }
-
-  player.press("sss ")
-  player.wait(100)
-  expect player.shown_queue(is_crowded: true).ends_with("6:0s 7:6s 8:16s 9:26s >10:36s")
-  expect player.screen().contains("or lift.") and not player.screen().contains("…")
 }
 
 const rush_table_size = (14, 7)
@@ -665,62 +489,4 @@ test "whatever has been typed, no single letter ends the program while time is r
     slipped.press("{letter}")
     expect not slipped.session.has_quit()
   }
-}
-
-// Checks that the screen has this customer's name, seconds, size and crispness, and that no other
-// customer's name comes in between.
-fn expect_in_queue(screen: Str, placed: [orders.Order], customer: Size, seconds: Int) {
-  order = placed[customer]
-  (_, some(rest)) = screen.cut_text(order.customer) else panic("{order.customer} isn't shown")
-  entry = rest[
-    ..placed.filter_map(other => rest.find_bytes(other.customer)).min() else rest.size
-  ].lines()
-    .first_items(2)
-    .join("\n")
-  expect entry.contains(" {seconds}s") and entry.contains(" {order.dish.width.name} ")
-  expect entry.contains(" and {order.dish.crispness.name}")
-}
-
-test "with all ten in the queue, the screen says what each wants, above whole gauges and a cue" {
-  var player = Player.in_rush([:masala])
-  player.medium = each(Medium.all)
-  player.keep_customers(10)
-  for keys in ["\t", " "] {
-    player.press(keys)
-    screen = player.screen()
-    for customer, seconds in [0, 0, 0, 0, 0, 0, 10, 20, 30, 40] {
-      expect_in_queue(screen, player.app.kitchen.orders, customer, seconds)
-    }
-
-    expect not screen.contains("…")
-  }
-
-  for gauge in ["Pressure ███", "Drag ", " 15/32 cm", " 0/54"] {
-    expect player.screen().contains(gauge)
-  }
-
-  expect player.cue() == too_light
-}
-
-type Crowd = Int where 1 <= it <= 10
-
-test "however long the queue, and whoever is chosen, everyone's wish and seconds are shown" (
-  dishes: [Dish; 10],
-  count: Crowd,
-  tabs: Crowd,
-  keys: Choices,
-  medium: Medium,
-) {
-  var player = Player.in_rush(), placed = cook.new_rush().orders
-  for turn, dish in dishes { placed[turn].dish = dish }
-  player.app.kitchen = Kitchen.rush_hour(placed)
-  player.medium = medium
-  player.keep_customers(count)
-  player.press("\t".repeat(tabs) + keys.map(key => ["s", " ", "b"][key % 3]).join(""))
-  (screen, some(queue)) = (player.screen(), player.app.kitchen.queue) else panic("it isn't a rush")
-  for customer in queue.line() {
-    expect_in_queue(screen, placed, customer, queue.seconds_left(customer))
-  }
-
-  expect not screen.contains("…")
 }

@@ -22,6 +22,9 @@ pub fn sidebar(edit player: Player) -> List<Text> {
   tiles.of_frame(player.frame())[1..23].map(row => tiles.words(row[sidebar_edge..]))
 }
 
+// Returns the cue, with its lines joined. It's all that's below the gauges in a rush.
+pub fn cue(edit player: Player) -> Text { sidebar(edit player)[18..].join(" ").trim() }
+
 // Returns the queue as each customer's number from 1 and their seconds, as in ">1:36s 2:36s", after
 // checking what they want. The chosen one has a ">". In a crowd, the others have just one line.
 pub fn queue(edit player: Player, is_crowded: Bool = false) -> Text {
