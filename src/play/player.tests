@@ -39,7 +39,9 @@ pub table Action  | key: Str {
 pub data Player { app: App, session: ui.Session, medium: Medium = :symbols }
 
 pub fn Player.at_breakfast() -> Player {
-  Player { app: App.new(1), session: ui.Session.new((80, 24)) }
+  var player = Player { app: App.new(1), session: ui.Session.new((80, 24)) }
+  _ = player.frame()  // The clock starts with the first frame.
+  player
 }
 
 // Starts a rush in which the customers order these dishes first.

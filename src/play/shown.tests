@@ -17,6 +17,11 @@ pub fn places_of(edit player: Player, made: Dosa, size: (Int, Int)) -> List<(Int
 // The picture and the sidebar meet at this column.
 const sidebar_edge = 45
 
+// Returns the symbols in the griddle's picture.
+pub fn griddle_symbols(edit player: Player) -> Text {
+  tiles.of_frame(player.frame())[1..23].map(row => tiles.words(row[..sidebar_edge])).join("")
+}
+
 // Returns the sidebar's lines, without their margins.
 pub fn sidebar(edit player: Player) -> List<Text> {
   tiles.of_frame(player.frame())[1..23].map(row => tiles.words(row[sidebar_edge..]))
