@@ -70,6 +70,13 @@ pub fn Player.play(edit self, actions: [Action]) {
   @press(actions.map(action => action.key).join(""))
 }
 
+// Presses one of the keys that the screen is listening for.
+pub fn Player.press_any(edit self, choice: u8) {
+  events = @session.active_events()
+  @session.send_event(events[choice % events.size])
+  _ = @frame()
+}
+
 pub fn Player.resize(edit self, size: (Int, Int)) {
   @session.resize(size)
   _ = @frame()
@@ -110,8 +117,10 @@ pub const golden_ticks = 240
 // The last customer leaves this many ticks into a rush.
 pub const rush_ticks = 3000
 
+pub type PlateCount = Int where 0 <= it <= 6
+
 // This is the quickest way through some orders. Six of them lead to a breakfast's table.
-pub fn Player.serve_puddles(edit self, count: Int) {
+pub fn Player.serve_puddles(edit self, count: PlateCount) {
   for _ in 0..count { @play([:pour, :serve, :go_on]) }
 }
 
