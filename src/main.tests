@@ -9,6 +9,8 @@ import ./cook
 import ./heat
 import ./kitchen { Kitchen }
 import ./ladle { Adjustment }
+import ./orders { Dish }
+import ./play/player { keys_for }
 import ./scenes
 import ./tiles
 
@@ -284,9 +286,28 @@ test "b still bins after Esc alone" {
   expect screen_at(500ms).contains("Space pour")
 }
 
+// These lead to a breakfast's table.
+fn six_puddles() -> Text { keys_for([:pour, :serve, :go_on]).repeat(6) }
+
 test "Esc leaves a closer look at once, even if more follows" {
-  Stdin.after(0s, " \r ".repeat(6) + "\r")
+  Stdin.after(0s, six_puddles() + keys_for([:look_closer]))
   Stdin.after(100ms, "\x1b")
   if each(true, false) { Stdin.after(180ms, each("[", "[B", "x")) }
   expect screen_at(200ms).contains("Enter look closer") and Stdout.out.contains("back to the table")
+}
+
+test "a → that stalls in a closer look acts on the table, and the next table starts at the first" {
+  Stdin.after(0s, six_puddles() + keys_for([:look_closer]))
+  Stdin.after(100ms, "\x1b")
+  Stdin.after(400ms, "[C")
+  (plays_again, selected) = each((false, 1), (true, 0))
+  if plays_again {
+    Stdin.after(500ms, keys_for([:start_breakfast]) + six_puddles())
+  }
+
+  screen = screen_at(600ms)
+  titles = Dish.all.map(dish => dish.title).filter(title => screen.contains(title))
+  in_order = titles.sorted_by(title => screen.find_bytes(title) else panic("it was just there"))
+  expect screen.contains("Enter look closer") and in_order.size == 6
+  expect tiles.highlighted(last_frame()) == in_order[selected]
 }

@@ -46,6 +46,33 @@ test "on hot iron, the ladle is red for half a second before it tears" {
   expect cook.torn_area(player.app.kitchen) > 0
 }
 
+test "a giant spiral is red for a moment before halfway, and doesn't tear" {
+  var player = Player.in_rush([:family]), red_ticks = List<Int>()
+  rhythm = cook.rhythm(:giant, beat: 8)
+  player.press_to(:hard)
+  player.play([:pour])
+  for tick, is_tap in rhythm {
+    player.follow([is_tap])
+    if shown.griddle_symbols(edit player).contains("!") { red_ticks.push(tick + 1) }
+  }
+
+  expect rhythm.size == 168 and red_ticks == List.filled_by(14, later => 62 + later)
+  expect cook.measures_in(player.app.kitchen) is Measures { diameter: 37, torn_spots: 0, .. }
+}
+
+test "after the lift, the cue says to wait, then to serve, and then that it's too dark" {
+  var player = Player.in_rush([:plain])
+  player.spiral(:medium)
+  for tick in 0..293 {
+    expect shown.cue(edit player)
+      == if tick < 232 { "Let it cook." } else { "It's ready. Serve it!" }
+    player.wait(1)
+  }
+
+  expect shown.cue(edit player) == "It's getting too dark. Serve it!"
+  expect player.screen().contains(" 59/54")
+}
+
 test "the cue says when the pressure is too light, in time to save the dosa" {
   var player = Player.in_rush([:masala])
   rhythm = cook.rhythm(:large, beat: 8)

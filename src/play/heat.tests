@@ -1,10 +1,36 @@
 // The flame's keys, and what the screen says about the iron before a pour.
 import ./player { Action, Player }
+import ./shown
 
 fn Player.shown_degrees(edit self) -> Int {
   screen = @screen()
   (_, some(rest)) = screen.cut_text("The middle is at ") else panic("no heat is shown")
   rest.cut(' ').0.to_int() else panic("the heat isn't a number")
+}
+
+fn Player.expect_hint(edit self, degrees: Int, hint: Str) {
+  expect shown.sidebar(edit self).join(" ").contains("The middle is at {degrees} °C. {hint}")
+}
+
+test "the hint tells fresh iron from a cool patch" {
+  var player = Player.at_breakfast()
+  player.expect_hint(230, "On iron this hot, batter sets and browns quickly.")
+  player.play([:pour, :lift])
+  player.wait(250)
+  player.play([:bin])
+  player.expect_hint(170, "On the cool patch, batter stays wet longer and browns slowly.")
+}
+
+test "the hint follows the flame" {
+  (turn_flame, degrees, hint) = each(
+    (Action.high_flame, 305, "Batter browns fast here, but a wide spiral may tear."),
+    (Action.low_flame, 198, "On iron this cool, batter stays wet longer and browns slowly."),
+  )
+
+  var player = Player.in_rush()
+  player.play([turn_flame])
+  player.wait(300)
+  player.expect_hint(degrees, hint)
 }
 
 test "the cool patch fades while the player waits to pour, and a new breakfast has none" {

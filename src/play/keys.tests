@@ -32,6 +32,22 @@ test "the arrows and the letters steer the ladle" {
   expect player.app.kitchen.ladle.pressure == :steady
 }
 
+test "the ladle stops at the middle and at 18 cm, and a tap past either doesn't count" {
+  var player = Player.at_breakfast()
+  player.play([:pour, :lift, :narrow, :narrow, :narrow])
+  player.wait(8)
+  expect player.app.kitchen.ladle.reach_cm() == 0.0
+  for _ in 0..25 {
+    player.play([:widen])
+    player.wait(4)
+  }
+
+  expect player.app.kitchen.ladle.reach_cm() == 18.0
+  player.play([:narrow])
+  player.wait(4)
+  expect player.app.kitchen.ladle.reach_cm() == 17.0
+}
+
 test "pausing and the table's letters work with Caps Lock on" {
   var player = Player.at_breakfast()
   player.press("P")

@@ -36,6 +36,8 @@ pub table Action  | key: Str {
   start_rush      | "r"
 }
 
+pub fn keys_for(actions: [Action]) -> Text { actions.map(action => action.key).join("") }
+
 pub data Player { app: App, session: ui.Session, medium: Medium = :symbols }
 
 pub fn Player.at_breakfast() -> Player {
@@ -66,9 +68,7 @@ pub fn Player.press(edit self, keys: Str) {
   _ = @frame()
 }
 
-pub fn Player.play(edit self, actions: [Action]) {
-  @press(actions.map(action => action.key).join(""))
-}
+pub fn Player.play(edit self, actions: [Action]) { @press(keys_for(actions)) }
 
 // Presses one of the keys that the screen is listening for.
 pub fn Player.press_any(edit self, choice: u8) {

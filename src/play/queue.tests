@@ -1,10 +1,11 @@
 // A rush's queue on the screen: who's there, who's chosen, and what they pay.
+import extra/tui { Color }
 import /src/cook
 import /src/kitchen { Kitchen }
 import /src/orders { Dish, Order }
 import /src/picture { Medium }
 import ./plates { expect_review }
-import ./player { Action, Player, golden_ticks }
+import ./player { Action, Player, golden_ticks, rush_ticks }
 import ./shown
 
 // Keeps the first customers by pouring for each as they come, and binning it.
@@ -16,6 +17,15 @@ fn Player.keep_customers(edit self, count: Size) {
     kitchen.pour()
     kitchen.bin()
   }
+}
+
+// Returns the color of some text, on the first line that has `landmark`.
+fn Player.color_of(edit self, text: Str, landmark: Str) -> Color {
+  rows = @frame().runs()
+  row = rows.first_where(runs => runs.any(run => run.text.contains(landmark)))
+    else panic("{landmark} isn't shown")
+  run = row.first_where(run => run.text.contains(text)) else panic("{text} isn't beside {landmark}")
+  run.style.color
 }
 
 test "the queue is shown in order of arrival, and stands still whenever time does" {
@@ -81,6 +91,40 @@ test "the score card shows the payment and the tip, and the queue waits while it
   expect shown.queue(edit player) == ">1:25s 3:35s"
   expect player.screen().contains("takings 75 rupees")
   expect cook.queue_in(player.app.kitchen).patience_left(0) == 632
+}
+
+test "the tip is a rupee for the last whole second, and nothing a tick later" {
+  (delay, tip, caption) = each((607, "1 rupee", "50 + 1 tip"), (608, "0 rupees", "50 rupees"))
+  var player = Player.in_rush([:plain])
+  player.wait(delay)
+  player.spiral(:medium)
+  player.wait(golden_ticks)
+  player.play([:serve])
+  expect Set.of(shown.sidebar(edit player))
+    .has_all(Set.of([Text("★★★  99 points"), "Payment  50 rupees", "Tip      {tip}"]))
+  player.play([:go_on])
+  player.wait(rush_ticks)
+  expect shown.captions(edit player)[0][2] == caption
+}
+
+test "a customer's seconds have the color of their name, and under ten, that of an urgent cue" {
+  var player = Player.in_rush([:plain])
+  player.medium = :true_color
+  names = player.app.kitchen.orders.map(order => order.customer)
+  player.wait(750)
+  for name in names[..2] {
+    expect player.color_of("10s", name) == player.color_of(name, name)
+  }
+
+  player.wait(1)
+  player.play([:pour])
+  urgent = player.color_of("Too light.", "Too light.")
+  for name in names[..2] {
+    expect player.color_of("9s", name) == urgent and player.color_of(name, name) != urgent
+  }
+
+  expect player.color_of("19s", names[2]) == player.color_of(names[2], names[2])
+  expect shown.queue(edit player) == ">1:9s 2:9s 3:19s 4:29s 5:39s"
 }
 
 test "a queue of five fits 80 by 24 with any names, before and after the pour" {

@@ -19,6 +19,15 @@ fn Player.serve_breakfast(edit self) -> List<Dosa> {
   made
 }
 
+test "with the sixth plate on show, the title bar says that breakfast is served" {
+  var player = Player.at_breakfast()
+  player.serve_puddles(5)
+  player.play([:pour])
+  expect player.screen().lines()[0].contains("order 6 of 6")
+  player.play([:serve])
+  expect player.screen().lines()[0].contains("breakfast is served")
+}
+
 test "after breakfast, every plate is on the table and can be looked at again" {
   var player = Player.at_breakfast()
   player.serve_puddles(6)
