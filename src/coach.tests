@@ -1,9 +1,8 @@
-import ./cook { dosa_in, good_beat, measures_in, new_kitchen, press_to, torn_area, wait }
-import ./griddle { Flame }
+import ./cook { dosa_in, good_beat, measures_in, new_kitchen, press_to, wait }
 import ./kitchen { Kitchen }
 import ./ladle { Adjustment }
 
-fn cue_in(kitchen: Kitchen) -> Cue? {
+pub fn cue_in(kitchen: Kitchen) -> Cue? {
   :cooking(dosa) = kitchen.stage else return none
   (ladle, griddle) = (kitchen.ladle, kitchen.griddle)
   cue(
@@ -112,129 +111,4 @@ test "going back for outrun batter spreads it further than staying at the ring" 
   }
 
   expect measures_in(returned).diameter > measures_in(stayed).diameter
-}
-
-test "a ladle that lingers is warned at least half a second before it tears" {
-  var kitchen = new_kitchen(), warned_ticks = 0
-  press_to(edit kitchen, each(Pressure.all))
-  kitchen.pour()
-  while torn_area(kitchen) == 0 {
-    if cue_in(kitchen) == :dragging { warned_ticks += 1 }
-    kitchen.tick()
-  }
-
-  expect warned_ticks >= 13
-}
-
-test "a ladle that's left down after a good spiral is warned before it tears" {
-  var kitchen = new_kitchen(), warned_ticks = 0
-  press_to(edit kitchen, :firm)
-  kitchen.pour()
-  wait(edit kitchen, 8)
-  for _ in 0..13 {
-    kitchen.adjust(:widen)
-    wait(edit kitchen, good_beat)
-  }
-
-  while torn_area(kitchen) == 0 {
-    if cue_in(kitchen) == :dragging { warned_ticks += 1 }
-    kitchen.tick()
-  }
-
-  expect warned_ticks >= 13
-}
-
-type Beat = Int where 4 <= it <= 16
-type Taps = Int where 0 <= it <= 16
-type Delay = Int where 0 <= it <= 25
-
-test "wherever a spiral stops, the ladle is red for the half second before it tears" (
-  pressure: Pressure,
-  delay: Delay,
-  beat: Beat,
-  taps: Taps,
-) {
-  var kitchen = new_kitchen()
-  press_to(edit kitchen, pressure)
-  kitchen.pour()
-  wait(edit kitchen, delay)
-  for _ in 0..taps {
-    kitchen.adjust(:widen)
-    wait(edit kitchen, beat)
-  }
-
-  // A key can move the ladle onto new batter, so only the time since the last one counts.
-  tearing_tick = next_tearing_tick(kitchen) else return
-  for tick in 0..=tearing_tick {
-    if tearing_tick - tick < 13 { expect is_red(kitchen) }
-    kitchen.tick()
-  }
-}
-
-// Returns the first tick that tears anything new, if the ladle is left alone for ten seconds.
-fn next_tearing_tick(take kitchen: Kitchen) -> Int? {
-  before = torn_area(kitchen)
-  for tick in 0..250 {
-    kitchen.tick()
-    if torn_area(kitchen) > before { return tick }
-  }
-
-  none
-}
-
-test "on a medium flame, the ladle is never red in a good spiral" {
-  dish = each(Dish.kal, :plain, :masala)
-  var kitchen = cook.new_rush([dish])
-  press_to(edit kitchen, cook.recipe(dish.width).pressure)
-  kitchen.pour()
-  for is_tap in cook.rhythm(dish.width, beat: 8) {
-    cook.play_tick(edit kitchen, is_tap)
-    expect not is_red(kitchen) and cue_in(kitchen) is some(:widen | :lift)
-  }
-}
-
-fn is_red(kitchen: Kitchen) -> Bool {
-  dosa_in(kitchen).drag(kitchen.ladle, kitchen.griddle) >= risky_drag
-}
-
-// The flame is set to each of these in turn, for so many ticks.
-type Warming = List<(Flame, u8)> where it.size <= 3
-
-// The flame is set to each of these at that tick after the last tap.
-type Turns = List<(Flame, Tick)> where it.size <= 8
-type Tick = Int where 0 <= it < 150
-
-test "whatever the flame does, a ladle that's left alone is red for the half second before it tears" (
-  is_hot: Bool,
-  warming: Warming,
-  pressure: Pressure,
-  delay: Delay,
-  beat: Beat,
-  taps: Taps,
-  turns: Turns,
-) {
-  var kitchen = cook.new_rush()
-  kitchen.set_flame(:high)
-  if is_hot { wait(edit kitchen, 900) }
-  for (flame, ticks) in warming {
-    kitchen.set_flame(flame)
-    wait(edit kitchen, ticks)
-  }
-
-  press_to(edit kitchen, pressure)
-  kitchen.pour()
-  wait(edit kitchen, delay)
-  for tap in 0..taps {
-    if tap > 0 { wait(edit kitchen, beat) }
-    kitchen.adjust(:widen)
-  }
-
-  var reds = List<Bool>()
-  for tick in 0..150 {
-    if turns.first_where(turn => turn.1 == tick) is some((flame, _)) { kitchen.set_flame(flame) }
-    reds.push(is_red(kitchen))
-    before = torn_area(kitchen)
-    kitchen.tick()
-    if torn_area(kitchen) > before { expect not reds.last_items(13).has(false) }
-  }
 }
