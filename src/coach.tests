@@ -1,25 +1,12 @@
 import ./cook { dosa_in, good_beat, measures_in, new_kitchen, press_to, wait }
-import ./kitchen { Kitchen }
 import ./ladle { Adjustment }
 
-pub fn cue_in(kitchen: Kitchen) -> Cue? {
-  :cooking(dosa) = kitchen.stage else return none
-  (ladle, griddle) = (kitchen.ladle, kitchen.griddle)
-  cue(
-    cook.order(kitchen).dish,
-    Measures.of(dosa.cells),
-    ladle,
-    dosa.drag(ladle, griddle),
-    pressure => { dosa.drag(ladle.with_pressure(pressure), griddle) },
-  )
-}
-
 fn obey_cues(edit kitchen: Kitchen) {
-  while cue_in(kitchen) is some(next) {
+  while progress(kitchen)?.cue is some(next) {
     wait(edit kitchen, good_beat)
     match next {
       :widen | :dragging => kitchen.adjust(:widen)
-      :too_light => press_to(edit kitchen, cook.order(kitchen).dish.width.pressure)
+      :too_light(wanted) => press_to(edit kitchen, wanted)
       :lift => {
         wait(edit kitchen, 3 * good_beat)
         kitchen.adjust(:lift_or_lower)
@@ -67,22 +54,22 @@ fn at_the_ring(beat: Int) -> Kitchen {
 }
 
 test "at the ring, a held key has outrun the batter, and a good spiral needs one last turn" {
-  (beat, shortfall, words) =
+  (beat, shortfall, start) =
     each((1, 8, "You've outrun the batter."), (8, 3, "One last turn, and then lift."))
   kitchen = at_the_ring(beat)
   expect measures_in(kitchen).diameter == 28 - shortfall
-  expect cue_in(kitchen) is some(shown) and shown.words.starts_with(words)
+  expect progress(kitchen)?.cue is some(shown) and words(shown).starts_with(start)
 }
 
 test "the batter is outrun from 6 cm short, and only with the ladle down at the ring" {
   var ladle = at_the_ring(8).ladle
-  expect cue(:plain, Measures { diameter: 23 }, ladle, 0, _ => 0) == :lift
+  expect choose_cue(:plain, Measures { diameter: 23 }, ladle, _ => 0) == :lift
   short = Measures { diameter: 22 }
-  expect cue(:plain, short, ladle, 0, _ => 0) == :outrun
-  expect cue(:plain, short, ladle, risky_drag, _ => 0) == :dragging
-  expect cue(:family, short, ladle.with_pressure(:hard), 0, _ => 0) == :widen
+  expect choose_cue(:plain, short, ladle, _ => 0) == :outrun
+  expect choose_cue(:plain, short, ladle, _ => 80) == :dragging
+  expect choose_cue(:family, short, ladle.with_pressure(:hard), _ => 0) == :widen
   ladle.adjust(:lift_or_lower)
-  expect cue(:plain, short, ladle, 0, _ => 0) == :wait
+  expect choose_cue(:plain, short, ladle, _ => 0) == :wait
 }
 
 test "too light replaces only widen and outrun, and not if the wanted pressure would be red" (
@@ -94,10 +81,14 @@ test "too light replaces only widen and outrun, and not if the wanted pressure w
   var ladle = each(Ladle.new(), at_the_ring(8).ladle).with_pressure(pressure)
   if is_lifted { ladle.adjust(:lift_or_lower) }
   (wanted, drag, wanted_drag) = (dish.width.pressure, each(79, 80), each(79, 80))
-  usual = cue(dish, measures, ladle.with_pressure(wanted), drag, _ => drag)
-  shown = cue(dish, measures, ladle, drag, asked => if asked == wanted { wanted_drag } else { 0 })
+  usual = choose_cue(dish, measures, ladle.with_pressure(wanted), _ => drag)
+  shown = choose_cue(dish, measures, ladle, asked => {
+    if asked == pressure { drag } else if asked == wanted { wanted_drag } else { 0 }
+  })
+
   is_replaced = usual is :widen | :outrun and pressure.gap > wanted.gap and wanted_drag == 79
-  expect usual != :too_light and shown == if is_replaced { Cue.too_light } else { usual }
+  expect usual is not :too_light(_)
+    and shown == if is_replaced { Cue.too_light(wanted) } else { usual }
 }
 
 test "going back for outrun batter spreads it further than staying at the ring" {

@@ -160,8 +160,10 @@ pub proof fn less_pressure_never_tears_more(lighter: Ladle, harder: Ladle, spot:
 const warning_ticks = 13
 const warning_steps = warning_ticks * steps_per_tick
 
-// From this drag on, the ladle is red.
-pub const risky_drag = 80
+const risky_drag = 80
+
+// At such a drag, the ladle is drawn red and the cue says that it's dragging.
+pub fn is_red(drag: Size) -> Bool { drag >= risky_drag }
 
 // Returns the greatest strain on any batter that the ladle is on, or is about to pass over. It's at
 // least risky if that batter could have set enough to tear by the time that the ladle gets there.
@@ -240,7 +242,7 @@ pub proof fn a_low_drag_spares_the_batter(
   iron = griddle.hottest_within(warning_ticks)
 
   require ticks < warning_ticks, cell.is_in_reach_of(dosa.cells[spot], ticks, iron)
-  require dosa.drag(ladle, griddle) < risky_drag
+  require not is_red(dosa.drag(ladle, griddle))
 
   claim not tears_in_a_tick(ladle.after(ticks * steps_per_tick), spot, cell)
 

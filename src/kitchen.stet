@@ -1,11 +1,11 @@
 // One breakfast or rush hour, from the first pour to the last plate.
 import random
 import ./batter { Cell }
-import ./dosa { Dosa, a_low_drag_spares_the_batter, risky_drag, tears_in_a_tick }
+import ./dosa { Dosa, a_low_drag_spares_the_batter, is_red, tears_in_a_tick }
 import ./grid { Spot }
 import ./griddle { Flame, Griddle }
 import ./heat { Heat }
-import ./ladle { Adjustment, Ladle, steps_add_up, steps_per_tick }
+import ./ladle { Adjustment, Ladle, Pressure, steps_add_up, steps_per_tick }
 import ./measure { Measures, Percent }
 import ./orders { Order, breakfast, order_count }
 import ./payment { Payment }
@@ -153,6 +153,15 @@ pub fn Kitchen.takings(self) -> Int {
   @plates.sum(plate => if plate.payment is some(paid) { paid.total() } else { 0 })
 }
 
+// Returns how near the ladle is to tearing the dosa, which is 0 if there's none on the griddle.
+pub fn Kitchen.drag(self) -> Size { @drag_at(@ladle.pressure) }
+
+// Returns the drag that the ladle would have at this pressure.
+pub fn Kitchen.drag_at(self, pressure: Pressure) -> Size {
+  :cooking(dosa) = @stage else return 0
+  dosa.drag(@ladle.with_pressure(pressure), @griddle)
+}
+
 pub fn Kitchen.choose_next(edit self) {
   claim @ladle == old @ladle
 
@@ -281,7 +290,7 @@ pub proof fn the_ladle_is_red_before_a_tear(first: Dosa, moments: [Kitchen], fla
   require moments.size == flames.size + 1, moments.size <= 13
   require moments[0].stage == :cooking(first)
   require every tick, flame in flames { moments[tick + 1].is_a_tick_after(moments[tick], flame) }
-  require first.drag(moments[0].ladle, moments[0].griddle) < risky_drag
+  require not is_red(moments[0].drag())
 
   ticks = flames.size
   (start, end) = (moments[0], moments[ticks])

@@ -1,7 +1,7 @@
 // Pictures of the griddle and of a served dosa.
 import shading { Rgb, srgb }
 import ./batter { Cell }
-import ./dosa { risky_drag }
+import ./dosa { is_red }
 import ./grid { Spot }
 import ./heat { Heat }
 import ./kitchen { Kitchen }
@@ -52,7 +52,7 @@ pub fn drag_color(drag: Size) -> Rgb { color_on(drag_ramp, F32(drag)) }
 
 pub fn griddle(kitchen: Kitchen) -> Picture {
   width = kitchen.order()?.dish.width
-  drag = if kitchen.stage is :cooking(dosa) { dosa.drag(kitchen.ladle, kitchen.griddle) } else { 0 }
+  drag = kitchen.drag()
   Picture.of(spot => {
     if not grid.is_on_griddle(spot) { return blank }
     is_guide = width is some(ordered) and is_on_guide(spot, ordered)
@@ -167,7 +167,7 @@ fn with_ladle(under: Pixel, spot: Spot, ladle: Ladle, drag: Size) -> Pixel {
   if ladle.is_lifted { return with_lifted_ladle(under) }
   Pixel {
     color: drag_color(drag),
-    ink: if drag >= risky_drag { :dragging_ladle } else { :ladle },
+    ink: if is_red(drag) { :dragging_ladle } else { :ladle },
     prominence: :ladle,
   }
 }

@@ -1,6 +1,6 @@
 // The text beside the picture.
 import extra/term_ui as ui
-import ./coach
+import ./coach { Progress }
 import ./gauges
 import ./grid
 import ./griddle { Flame, Griddle }
@@ -26,26 +26,18 @@ pub fn at_griddle(kitchen: Kitchen) {
 }
 
 fn guidance(kitchen: Kitchen) {
-  order = kitchen.order()
-  (:cooking(dosa), some(Order { dish, .. })) = (kitchen.stage, order) else return briefing(kitchen)
-  ladle = kitchen.ladle
-  (measures, drag) = (Measures.of(dosa.cells), dosa.drag(ladle, kitchen.griddle))
+  Progress { dish, measures, drag, cue } = coach.progress(kitchen) else return briefing(kitchen)
 
   // A queue leaves no room for gaps.
   ui.column(gap: if kitchen.queue is none { 1 } else { 0 }, () => {
     ui.column(() => {
-      gauges.pressure(ladle.pressure)
+      gauges.pressure(kitchen.ladle.pressure)
       gauges.drag(drag)
     })
 
     gauges.size(measures, dish.width)
     gauges.browning(measures, dish.crispness)
-    cue = coach.cue(dish, measures, ladle, drag, pressure => {
-      dosa.drag(ladle.with_pressure(pressure), kitchen.griddle)
-    })
-
-    words = if cue is :too_light { "{cue.words} {pressure_hint(dish)}" } else { cue.words }
-    ui.text(words, style: if cue.is_urgent { styles.alert } else { styles.page })
+    ui.text(coach.words(cue), style: if coach.is_urgent(cue) { styles.alert } else { styles.page })
   })
 }
 

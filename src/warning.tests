@@ -1,15 +1,11 @@
 // The ladle turns red before it tears, and not without cause.
 import ./coach
-import ./cook { dosa_in, press_to, torn_area, wait }
-import ./dosa { risky_drag }
+import ./cook { press_to, torn_area, wait }
+import ./dosa { is_red }
 import ./griddle { Flame }
 import ./kitchen { Kitchen }
 import ./ladle { Pressure }
 import ./orders { Dish }
-
-fn is_red(kitchen: Kitchen) -> Bool {
-  dosa_in(kitchen).drag(kitchen.ladle, kitchen.griddle) >= risky_drag
-}
 
 type Beat = Int where 4 <= it <= 16
 type Taps = Int where 0 <= it <= 16
@@ -36,7 +32,7 @@ test "a ladle that lingers, on a puddle or after a good spiral, is warned for ha
   }
 
   while torn_area(kitchen) == 0 {
-    cues.push(coach.cue_in(kitchen))
+    cues.push(coach.progress(kitchen)?.cue)
     kitchen.tick()
   }
 
@@ -65,7 +61,7 @@ fn leave_ladle_alone(edit kitchen: Kitchen, ticks: Int, changes: Changes = []) {
     before = torn_area(kitchen)
     kitchen.tick()
     if torn_area(kitchen) == before { continue }
-    while unchecked.pop_front() is some(moment) { expect is_red(moment) }
+    while unchecked.pop_front() is some(moment) { expect is_red(moment.drag()) }
   }
 }
 
@@ -104,6 +100,6 @@ test "on a medium flame, the ladle is never red in a good spiral" {
   kitchen.pour()
   for is_tap in cook.rhythm(dish.width, beat: 8) {
     cook.play_tick(edit kitchen, is_tap)
-    expect not is_red(kitchen) and coach.cue_in(kitchen) is some(:widen | :lift)
+    expect not is_red(kitchen.drag()) and coach.progress(kitchen)?.cue is some(:widen | :lift)
   }
 }
