@@ -136,14 +136,15 @@ pub proof fn thinner_or_hotter_stays_ahead(thin: Units, hot: [Heat], thick: Unit
 }
 
 // It has cooked no further than `start` could in so many ticks, on iron no hotter than this.
-pub spec fn Cell.is_in_reach_of(self, start: Cell, ticks: Int, iron: Heat) -> Bool {
+pub spec fn Cell.has_cooked_at_most(self, start: Cell, ticks: Int, iron: Heat) -> Bool {
   start.set <= @set
     and (@set - start.set) * heat_to_set + @warmth - start.warmth <= ticks * (iron - boiling)
     and @browning - start.browning <= ticks * browning_rate(start.set, iron)
 }
 
-pub proof fn cooking_stays_in_reach(cell: Cell, now: Heat, start: Cell, ticks: Size, iron: Heat) {
-  require cell.is_in_reach_of(start, ticks, iron), now <= iron, cell.depth() <= ladleful
+// This is step 4 of the proof in warning.stet.
+pub proof fn cooking_stays_bounded(cell: Cell, now: Heat, start: Cell, ticks: Size, iron: Heat) {
+  require cell.has_cooked_at_most(start, ticks, iron), now <= iron, cell.depth() <= ladleful
 
-  claim cell.cooked(now).is_in_reach_of(start, ticks + 1, iron)
+  claim cell.cooked(now).has_cooked_at_most(start, ticks + 1, iron)
 }

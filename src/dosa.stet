@@ -230,7 +230,8 @@ spec fn Dosa.could_tear_under(self, ladle: Ladle, ticks: Size, iron: Heat) -> Bo
   any spot: Spot { tears(ladle, spot, @cells[spot].most_cooked(ticks, iron)) }
 }
 
-// `cell` is what the batter at this spot has become after so many ticks.
+// This is step 5 of the proof in warning.stet. `cell` is what the batter at this spot has become
+// after so many ticks.
 pub proof fn a_low_drag_spares_the_batter(
   dosa: Dosa,
   ladle: Ladle,
@@ -241,7 +242,7 @@ pub proof fn a_low_drag_spares_the_batter(
 ) {
   iron = griddle.hottest_within(warning_ticks)
 
-  require ticks < warning_ticks, cell.is_in_reach_of(dosa.cells[spot], ticks, iron)
+  require ticks < warning_ticks, cell.has_cooked_at_most(dosa.cells[spot], ticks, iron)
   require not is_red(dosa.drag(ladle, griddle))
 
   claim not tears_in_a_tick(ladle.after(ticks * steps_per_tick), spot, cell)

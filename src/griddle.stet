@@ -56,18 +56,19 @@ pub fn Griddle.hottest_within(self, ticks: Size) -> Heat {
 }
 
 // No spot has passed the hottest of `before` by more than any flame can add in so many ticks.
-pub spec fn Griddle.is_in_reach_of(self, before: Griddle, ticks: Size) -> Bool {
+pub spec fn Griddle.has_heated_at_most(self, before: Griddle, ticks: Size) -> Bool {
   every spot: Spot { @iron[spot] <= before.hottest_within(ticks) }
 }
 
-pub proof fn heating_stays_in_reach(
+// This is step 3 of the proof in warning.stet.
+pub proof fn heating_stays_bounded(
   now: Griddle,
   spot: Spot,
   cell: Cell,
   start: Griddle,
   ticks: Size,
 ) {
-  require now.is_in_reach_of(start, ticks), ticks < ticks_per_second
+  require now.has_heated_at_most(start, ticks), ticks < ticks_per_second
 
   claim now.heat_after(spot, cell) <= start.hottest_within(ticks + 1)
 }

@@ -1,11 +1,11 @@
 // One breakfast or rush hour, from the first pour to the last plate.
 import random
 import ./batter { Cell }
-import ./dosa { Dosa, a_low_drag_spares_the_batter, is_red, tears_in_a_tick }
+import ./dosa { Dosa, tears_in_a_tick }
 import ./grid { Spot }
 import ./griddle { Flame, Griddle }
 import ./heat { Heat }
-import ./ladle { Adjustment, Ladle, Pressure, steps_add_up, steps_per_tick }
+import ./ladle { Adjustment, Ladle, Pressure, steps_per_tick }
 import ./measure { Measures, Percent }
 import ./orders { Order, breakfast, order_count }
 import ./payment { Payment }
@@ -109,10 +109,6 @@ pub type Kitchen {
   // The flame stays set between orders.
   claim every method except [set_flame] { @griddle.flame == (old @griddle).flame }
 
-spec fn Kitchen.is_staying(self, customer: Customer) -> Bool {
-  @queue is some(queue) and queue.standings[customer] is :staying
-}
-
 pub fn Kitchen.new(edit rng: random.Rng) -> Kitchen {
   Kitchen { orders: breakfast(edit rng), griddle: Griddle.new(), ladle: Ladle.new() }
 }
@@ -204,8 +200,9 @@ pub fn Kitchen.tick(edit self) {
   // Time stands still while a plate is on show.
   claim if old @stage is :served { self == old self }
 
-  // A cell tears exactly if the ladle pushes it too hard on its way. It then cooks just once, by
-  // the batter that's left on it and the heat that's under it.
+  // Three claims describe a cell's tick. The first is the rule: a cell tears exactly if the ladle
+  // pushes it too hard on its way. It then cooks just once, by the batter that's left on it and the
+  // heat that's under it.
   claim if old @stage is :cooking(before) {
     @stage is :cooking(after) and every spot: Spot {
       is_torn = tears_in_a_tick(old @ladle, spot, before.cells[spot])
@@ -214,11 +211,16 @@ pub fn Kitchen.tick(edit self) {
     }
   }
 
-  // The flame has no part in that, and nor has the queue.
+  // The rule leaves open where the wet batter goes. The second claim says that only the dosa, the
+  // ladle and the iron decide that, so the flame and the queue have no part in it.
   claim if old @stage is :cooking(before) {
     @stage is :cooking(after)
       and after.cells == cells_after_a_tick(before, old @ladle, (old @griddle).iron)
   }
+
+  // The third ties this code to the proof in warning.stet. That's about a run of ticks, so it needs
+  // one tick as a relation between two kitchens, and only for the cells that don't tear.
+  claim if old @stage is :cooking(_) { @is_a_tick_after(old self, (old @griddle).flame) }
 
   // The iron answers to what's on it, and ends up cooler under any batter than it would have bare.
   claim if @stage is :waiting { @griddle.follows_bare(old @griddle) }
@@ -229,9 +231,6 @@ pub fn Kitchen.tick(edit self) {
       }
     }
   }
-
-  // That's all that the warning of a tear relies on.
-  claim if old @stage is :cooking(_) { @is_a_tick_after(old self, (old @griddle).flame) }
 
   // The queue's clock keeps step with the griddle.
   claim if old @stage is not :served and old @queue is some(before) {
@@ -250,95 +249,6 @@ pub fn Kitchen.tick(edit self) {
   }
 
   if edit @queue is some(queue) { queue.tick() }
-}
-
-spec fn cells_after_a_tick(before: Dosa, held: Ladle, iron: [Heat]) -> [Cell] {
-  if iron.size != grid.spot_count { return [] }
-  var dosa = before, ladle = held
-  dosa.sweep(edit ladle)
-  dosa.settle()
-  dosa.cook(iron)
-  dosa.cells
-}
-
-// Wet batter and scraps may have come or gone first, but the rest of `layer` stayed as it was.
-spec fn has_cooked_from(cell: Cell, layer: Cell, iron: Heat) -> Bool {
-  wet = cell.depth() - layer.set
-  0 <= wet
-    and cell.depth() <= batter.ladleful
-    and cell == Cell { ..layer, wet, scraps: cell.scraps }.cooked(iron)
-}
-
-// The dosa, the ladle and the iron are as they'd be after a tick of `before` at this flame.
-spec fn Kitchen.is_a_tick_after(self, before: Kitchen, flame: Flame) -> Bool {
-  (:cooking(was), :cooking(now)) = (before.stage, @stage) else return false
-  @ladle == before.ladle.after(steps_per_tick)
-    and @griddle.follows(before.griddle.with_flame(flame), now.cells)
-    and every spot: Spot {
-      tears_in_a_tick(before.ladle, spot, was.cells[spot])
-        or has_cooked_from(now.cells[spot], was.cells[spot], before.griddle.iron[spot])
-    }
-}
-
-spec fn Kitchen.is_about_to_tear(self) -> Bool {
-  @stage is :cooking(dosa) and any spot: Spot { tears_in_a_tick(@ladle, spot, dosa.cells[spot]) }
-}
-
-// `moments` is a kitchen tick by tick, for up to half a second in which the ladle is left alone.
-// The flame may go up and down in any way. Unless the ladle starts out red, nothing tears.
-pub proof fn the_ladle_is_red_before_a_tear(first: Dosa, moments: [Kitchen], flames: [Flame]) {
-  require moments.size == flames.size + 1, moments.size <= 13
-  require moments[0].stage == :cooking(first)
-  require every tick, flame in flames { moments[tick + 1].is_a_tick_after(moments[tick], flame) }
-  require not is_red(moments[0].drag())
-
-  ticks = flames.size
-  (start, end) = (moments[0], moments[ticks])
-  iron = start.griddle.hottest_within(13)
-  claim every moment in moments { not moment.is_about_to_tear() }
-
-  // These carry the proof from one tick to the next.
-  claim end.ladle == start.ladle.after(ticks * steps_per_tick)
-  claim end.griddle.is_in_reach_of(start.griddle, ticks)
-  claim end.stage is :cooking(last) and every spot: Spot {
-    last.cells[spot].is_in_reach_of(first.cells[spot], ticks, iron)
-  }
-
-  :cooking(last) = end.stage else return
-  if ticks > 0 {
-    the_ladle_is_red_before_a_tear(first, moments[..ticks], flames[..ticks - 1])
-    before = moments[ticks - 1]
-    prove end.is_a_tick_after(before, flames[ticks - 1])
-    :cooking(was) = before.stage else return
-    steps_add_up(start.ladle, (ticks - 1) * steps_per_tick, steps_per_tick)
-    heated = before.griddle.with_flame(flames[ticks - 1])
-    prove every spot: Spot {
-      end.griddle.iron[spot] <= start.griddle.hottest_within(ticks)
-    } by {
-      griddle.heating_stays_in_reach(heated, spot, last.cells[spot], start.griddle, ticks - 1)
-    }
-
-    prove every spot: Spot {
-      last.cells[spot].is_in_reach_of(first.cells[spot], ticks, iron)
-    } by {
-      prove not tears_in_a_tick(before.ladle, spot, was.cells[spot])
-      batter.cooking_stays_in_reach(
-        Cell {
-          ..was.cells[spot],
-          wet: last.cells[spot].depth() - was.cells[spot].set,
-          scraps: last.cells[spot].scraps,
-        },
-        before.griddle.iron[spot],
-        first.cells[spot],
-        ticks - 1,
-        iron,
-      )
-    }
-  }
-
-  prove every spot: Spot { not tears_in_a_tick(end.ladle, spot, last.cells[spot]) } by {
-    a_low_drag_spares_the_batter(first, start.ladle, start.griddle, ticks, spot, last.cells[spot])
-  }
 }
 
 pub fn Kitchen.serve(edit self) {
@@ -396,4 +306,38 @@ pub fn Kitchen.take_next_order(edit self) {
     @stage = :waiting
     @ladle = Ladle.new()
   }
+}
+
+// The rest only defines terms for the claims above.
+
+spec fn Kitchen.is_staying(self, customer: Customer) -> Bool {
+  @queue is some(queue) and queue.standings[customer] is :staying
+}
+
+// Wet batter and scraps may have come or gone first, but the rest of `layer` stayed as it was.
+spec fn has_cooked_from(cell: Cell, layer: Cell, iron: Heat) -> Bool {
+  wet = cell.depth() - layer.set
+  0 <= wet
+    and cell.depth() <= batter.ladleful
+    and cell == Cell { ..layer, wet, scraps: cell.scraps }.cooked(iron)
+}
+
+spec fn cells_after_a_tick(before: Dosa, held: Ladle, iron: [Heat]) -> [Cell] {
+  if iron.size != grid.spot_count { return [] }
+  var dosa = before, ladle = held
+  dosa.sweep(edit ladle)
+  dosa.settle()
+  dosa.cook(iron)
+  dosa.cells
+}
+
+// The dosa, the ladle and the iron are as they'd be after a tick of `before` at this flame.
+pub spec fn Kitchen.is_a_tick_after(self, before: Kitchen, flame: Flame) -> Bool {
+  (:cooking(was), :cooking(now)) = (before.stage, @stage) else return false
+  @ladle == before.ladle.after(steps_per_tick)
+    and @griddle.follows(before.griddle.with_flame(flame), now.cells)
+    and every spot: Spot {
+      tears_in_a_tick(before.ladle, spot, was.cells[spot])
+        or has_cooked_from(now.cells[spot], was.cells[spot], before.griddle.iron[spot])
+    }
 }

@@ -174,6 +174,7 @@ proof fn less_pressure_leaves_more_room(spot: Spot, squared: F64, less: Pressure
   if less != more { prove less.gap > more.gap }
 }
 
+// This is step 2 of the proof in warning.stet.
 pub proof fn steps_add_up(ladle: Ladle, first: Size, more: Size) {
   claim ladle.after(first).after(more) == ladle.after(first + more)
 

@@ -1,9 +1,6 @@
 // The ladle turns red before it tears, and not without cause.
 import ./coach
 import ./cook { press_to, torn_area, wait }
-import ./dosa { is_red }
-import ./griddle { Flame }
-import ./kitchen { Kitchen }
 import ./ladle { Pressure }
 import ./orders { Dish }
 
