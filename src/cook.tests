@@ -29,7 +29,10 @@ pub fn new_rush(first: [Dish] = []) -> Kitchen {
 
 pub fn order(kitchen: Kitchen) -> Order { kitchen.order() else panic("nobody is there") }
 
-pub fn queue_in(kitchen: Kitchen) -> Queue { kitchen.queue else panic("it isn't a rush") }
+pub fn queue_in(kitchen: Kitchen) -> Queue {
+  :rush(queue) = kitchen.game else panic("it isn't a rush")
+  queue
+}
 
 pub fn dosa_in(kitchen: Kitchen) -> Dosa {
   :cooking(dosa) = kitchen.stage else panic("it has left the griddle")

@@ -12,6 +12,10 @@ import ./payment { Payment }
 import ./queue { Customer, Queue, customer_count }
 import ./verdict
 
+pub type Game =
+  | breakfast    // The orders come one after another, with no hurry and no money.
+  | rush(Queue)  // Customers queue up and pay, and the flame can be changed.
+
 pub type Stage =
   | waiting  // The griddle is bare, and warming up.
   | cooking(Dosa)
@@ -32,10 +36,9 @@ pub fn Plate.points(self) -> Percent { verdict.points(@order.dish, @measures) }
 pub fn Plate.stars(self) -> Size { verdict.stars(@points()) }
 
 pub type Kitchen {
-  // In a rush, these are in order of arrival.
+  pub readonly game: Game,
+  // These are in order of arrival.
   pub readonly orders: List<Order>,
-  // Only a rush has a queue.
-  pub readonly queue: Queue? = none,
   // These are in the order in which they were served.
   pub readonly plates: List<Plate> = [],
   // How many dosas have been scraped into the bin.
@@ -44,29 +47,29 @@ pub type Kitchen {
   pub readonly griddle: Griddle,
   pub readonly ladle: Ladle,
 }
-  claim @orders.size == if @queue is none { order_count } else { customer_count }
+  claim @orders.size == if @game is :breakfast { order_count } else { customer_count }
   claim if @stage is :served { @plates.size >= 1 }
   // Each plate goes to its own order, and is paid for only in a rush.
   claim every plate in @plates {
     plate.turn < @orders.size
       and plate.order == @orders[plate.turn]
-      and (plate.payment is none) == (@queue is none)
+      and (plate.payment is none) == (@game is :breakfast)
   }
   // At breakfast, no order is skipped or served twice, and the flame stays on medium.
-  claim if @queue is none {
+  claim if @game is :breakfast {
     (if @stage is :served { @plates.size <= order_count } else { @plates.size < order_count })
       and @griddle.flame == :medium
       and every turn in 0..@plates.size { @plates[turn].turn == turn }
   }
   // In a rush, each customer who has been served has one plate, and nobody else has any.
-  claim if @queue is some(queue) {
+  claim if @game is :rush(queue) {
     every customer: Customer {
       @plates.count(plate => plate.turn == customer)
         == if queue.standings[customer] is :served { 1 } else { 0 }
     }
   }
   // A dosa on the griddle is always for a customer who's staying for it.
-  claim if @queue is some(queue) and @stage is :cooking(_) { queue.is_chosen_staying() }
+  claim if @game is :rush(queue) and @stage is :cooking(_) { queue.is_chosen_staying() }
   // Only a pour makes a customer stay.
   claim every method except [pour] {
     every customer: Customer {
@@ -75,13 +78,15 @@ pub type Kitchen {
   }
   // The queue only moves forward, and only time moves its clock.
   claim every method {
-    if old @queue is some(before) {
-      @queue is some(after) and after.follows(before)
+    if old @game is :rush(before) {
+      @game is :rush(after) and after.follows(before)
     } else {
-      @queue is none
+      @game is :breakfast
     }
   }
-  claim every method except [tick] { @queue?.now == (old @queue)?.now }
+  claim every method except [tick] {
+    if old @game is :rush(before) { @game is :rush(after) and after.now == before.now }
+  }
   // What's judged is the dosa on the plate.
   claim every plate in @plates { plate.measures == Measures.of(plate.dosa.cells) }
   // Nothing changes an order, or a plate that has been served.
@@ -110,35 +115,45 @@ pub type Kitchen {
   claim every method except [set_flame] { @griddle.flame == (old @griddle).flame }
 
 pub fn Kitchen.new(edit rng: random.Rng) -> Kitchen {
-  Kitchen { orders: breakfast(edit rng), griddle: Griddle.new(), ladle: Ladle.new() }
+  Kitchen {
+    game: :breakfast,
+    orders: breakfast(edit rng),
+    griddle: Griddle.new(),
+    ladle: Ladle.new(),
+  }
 }
 
 pub fn Kitchen.rush_hour(take orders: List<Order>) -> Kitchen {
   require orders.size == customer_count
 
-  Kitchen { orders, queue: Queue.new(), griddle: Griddle.new(), ladle: Ladle.new() }
+  Kitchen { game: :rush(Queue.new()), orders, griddle: Griddle.new(), ladle: Ladle.new() }
 }
 
 // Returns the position of the order that's being made, or has just been served. It's none while a
 // rush's queue is empty.
 pub fn Kitchen.turn(self) -> Size? {
   if @stage is :served { return @plates[@plates.size - 1].turn }
-  queue = @queue else return @plates.size
-  try queue.chosen
+  match @game {
+    :breakfast => @plates.size
+    :rush(queue) => try queue.chosen
+  }
 }
 
 pub fn Kitchen.order(self) -> Order? { @orders[try @turn()] }
 
 pub fn Kitchen.is_finished(self) -> Bool {
   // A rush ends just when everyone has either had a plate or left, and nobody has done both.
-  claim if @queue is some(queue) {
+  claim if @game is :rush(queue) {
     result == every customer: Customer {
       @plates.count(plate => plate.turn == customer)
         == if queue.standings[customer] is :left { 0 } else { 1 }
     }
   }
 
-  if @queue is some(queue) { queue.is_over() } else { @plates.size == order_count }
+  match @game {
+    :breakfast => @plates.size == order_count
+    :rush(queue) => queue.is_over()
+  }
 }
 
 pub fn Kitchen.plate_for(self, turn: Size) -> read Plate? {
@@ -161,13 +176,13 @@ pub fn Kitchen.drag_at(self, pressure: Pressure) -> Size {
 pub fn Kitchen.choose_next(edit self) {
   claim @ladle == old @ladle
 
-  if @stage is :waiting and edit @queue is some(queue) { queue.choose_next() }
+  if @stage is :waiting and edit @game is :rush(queue) { queue.choose_next() }
 }
 
 pub fn Kitchen.set_flame(edit self, flame: Flame) {
   claim @ladle == old @ladle
 
-  if @queue is not none and @stage is not :served { @griddle.set_flame(flame) }
+  if @game is :rush(_) and @stage is not :served { @griddle.set_flame(flame) }
 }
 
 pub fn Kitchen.pour(edit self) {
@@ -182,13 +197,13 @@ pub fn Kitchen.pour(edit self) {
 
   // It keeps nobody else.
   claim every customer: Customer {
-    @is_staying(customer)
-      == ((old self).is_staying(customer) or (@stage is :cooking(_) and @queue?.chosen == customer))
+    is_poured_for = @stage is :cooking(_) and @game is :rush(queue) and queue.chosen == customer
+    @is_staying(customer) == ((old self).is_staying(customer) or is_poured_for)
   }
 
   if @stage is not :waiting or @turn() is none { return }
   @stage = :cooking(Dosa.pour())
-  if edit @queue is some(queue) { queue.keep_chosen() }
+  if edit @game is :rush(queue) { queue.keep_chosen() }
 }
 
 // The pressure can be chosen before the pour, but a spiral always starts from the middle.
@@ -233,8 +248,8 @@ pub fn Kitchen.tick(edit self) {
   }
 
   // The queue's clock keeps step with the griddle.
-  claim if old @stage is not :served and old @queue is some(before) {
-    @queue?.now == before.now + 1
+  claim if old @stage is not :served and old @game is :rush(before) {
+    @game is :rush(after) and after.now == before.now + 1
   }
 
   match edit @stage {
@@ -248,7 +263,7 @@ pub fn Kitchen.tick(edit self) {
     :served => return
   }
 
-  if edit @queue is some(queue) { queue.tick() }
+  if edit @game is :rush(queue) { queue.tick() }
 }
 
 pub fn Kitchen.serve(edit self) {
@@ -260,7 +275,7 @@ pub fn Kitchen.serve(edit self) {
   }
 
   // In a rush it goes to the chosen customer, and the takings rise by just what they pay for it.
-  claim if old @stage is :cooking(_) and old @queue is some(before) {
+  claim if old @stage is :cooking(_) and old @game is :rush(before) {
     plate = @plates[old @plates.size]
     before.chosen is some(chosen)
       and plate.turn == chosen
@@ -272,7 +287,7 @@ pub fn Kitchen.serve(edit self) {
   :cooking(dosa) = @stage else return
   turn = @turn() else panic("the dosa is for nobody")
   var plate = Plate { turn, order: @orders[turn], dosa, measures: Measures.of(dosa.cells) }
-  if edit @queue is some(queue) {
+  if edit @game is :rush(queue) {
     plate.payment = Payment.of(plate.order.dish.width, plate.stars(), queue.seconds_left(turn))
     queue.serve_chosen()
   }
@@ -293,7 +308,7 @@ pub fn Kitchen.bin(edit self) {
   }
 
   // It costs no order, customer, time or money.
-  claim @turn() == (old self).turn() and @queue == old @queue and @takings() == (old self).takings()
+  claim @turn() == (old self).turn() and @game == old @game and @takings() == (old self).takings()
 
   if @stage is not :cooking(_) { return }
   @stage = :waiting
@@ -311,7 +326,7 @@ pub fn Kitchen.take_next_order(edit self) {
 // The rest only defines terms for the claims above.
 
 spec fn Kitchen.is_staying(self, customer: Customer) -> Bool {
-  @queue is some(queue) and queue.standings[customer] is :staying
+  @game is :rush(queue) and queue.standings[customer] is :staying
 }
 
 // Wet batter and scraps may have come or gone first, but the rest of `layer` stayed as it was.

@@ -5,8 +5,8 @@ import ./gauges
 import ./grid
 import ./griddle { Flame, Griddle }
 import ./heat
-import ./measure { Measures }
 import ./kitchen { Kitchen, Plate }
+import ./ladle { Pressure }
 import ./orders { Dish, Order }
 import ./payment { Payment }
 import ./queue { Queue, customer_count }
@@ -14,31 +14,46 @@ import ./styles
 import ./verdict { Fault, max_stars }
 
 pub fn at_griddle(kitchen: Kitchen) {
-  if kitchen.queue is some(queue) {
-    ui.column(() => {
-      customers(queue, kitchen.orders)
-      ui.column(gap: 1, () => guidance(kitchen))
-    })
-  } else {
-    if kitchen.order() is some(only) { ticket(only) }
-    guidance(kitchen)
+  match kitchen.game {
+    :breakfast => at_breakfast(kitchen)
+    :rush(queue) => in_rush(kitchen, queue)
   }
 }
 
-fn guidance(kitchen: Kitchen) {
-  Progress { dish, measures, drag, cue } = coach.progress(kitchen) else return briefing(kitchen)
+fn at_breakfast(kitchen: Kitchen) {
+  if kitchen.order() is some(order) { ticket(order) }
+  if coach.progress(kitchen) is some(progress) {
+    ui.column(gap: 1, () => guidance(progress, kitchen.ladle.pressure))
+  } else {
+    briefing(kitchen)
+    ui.text(
+      "Lift the ladle at the ring, before the batter sets and tears. Serve when it has browned."
+    )
+  }
+}
 
-  // A queue leaves no room for gaps.
-  ui.column(gap: if kitchen.queue is none { 1 } else { 0 }, () => {
-    ui.column(() => {
-      gauges.pressure(kitchen.ladle.pressure)
-      gauges.drag(drag)
-    })
-
-    gauges.size(measures, dish.width)
-    gauges.browning(measures, dish.crispness)
-    ui.text(coach.words(cue), style: if coach.is_urgent(cue) { styles.alert } else { styles.page })
+// The queue leaves no room for gaps between the gauges, or for the end of the briefing.
+fn in_rush(kitchen: Kitchen, queue: Queue) {
+  ui.column(() => {
+    customers(queue, kitchen.orders)
+    if coach.progress(kitchen) is some(progress) {
+      ui.column(() => guidance(progress, kitchen.ladle.pressure))
+    } else {
+      ui.column(gap: 1, () => briefing(kitchen))
+    }
   })
+}
+
+fn guidance(progress: Progress, pressure: Pressure) {
+  Progress { dish, measures, drag, cue } = progress
+  ui.column(() => {
+    gauges.pressure(pressure)
+    gauges.drag(drag)
+  })
+
+  gauges.size(measures, dish.width)
+  gauges.browning(measures, dish.crispness)
+  ui.text(coach.words(cue), style: if coach.is_urgent(cue) { styles.alert } else { styles.page })
 }
 
 // There's always room for the longest queue, so that the gauges below it stay still. That's a row
@@ -90,11 +105,6 @@ fn briefing(kitchen: Kitchen) {
 
   if kitchen.order() is none { return }
   ui.text("Pour, and tap → about three times a second to widen the spiral.")
-  if kitchen.queue is none {
-    ui.text(
-      "Lift the ladle at the ring, before the batter sets and tears. Serve when it has browned."
-    )
-  }
 }
 
 fn pressure_hint(dish: Dish) -> Text { "This size wants {dish.width.pressure.name} pressure." }

@@ -61,7 +61,10 @@ fn page(edit app: App, medium: Medium) {
 fn title_bar(app: App) {
   ui.row(height: :fixed(1), gap: 2, () => {
     ui.label("One Good Spiral", style: styles.heading)
-    if app.kitchen.queue is none { breakfast_status(app.kitchen) } else { rush_status(app) }
+    match app.kitchen.game {
+      :breakfast => breakfast_status(app.kitchen)
+      :rush(_) => rush_status(app)
+    }
   })
 }
 
@@ -94,7 +97,7 @@ fn rush_status(app: App) {
 
 fn waiting_screen(edit app: App, medium: Medium) {
   live_griddle(edit app, medium)
-  if app.kitchen.queue is not none {
+  if app.kitchen.game is :rush(_) {
     pouring = if app.kitchen.order() is none { "" } else { "Space pour   Tab choose   " }
     key_line("{pouring}↓ press  ↑ ease   1 2 3 flame   p pause")
     if ui.is_pressed(:tab) { app.kitchen.choose_next() }
@@ -140,7 +143,11 @@ const caption_columns = 15
 fn summary_screen(edit app: App, medium: Medium) {
   count = app.kitchen.orders.size
   per_row = count / plate_rows
-  caption_rows = if app.kitchen.queue is none { 2 } else { 3 }
+  caption_rows = match app.kitchen.game {
+    :breakfast => 2
+    :rush(_) => 3  // The third is for the payment.
+  }
+
   ui.with_size((columns, rows) => {
     height = max(min((columns - table_margin) / per_row / 2, rows / plate_rows - caption_rows), 0)
     ui.spacer()
