@@ -17,9 +17,10 @@ pub type App {
   rng: random.Rng,
 }
 
+// The program starts with a breakfast.
 pub fn App.new(seed: Int) -> App {
   var rng = random.new(seed)
-  kitchen = Kitchen.new(edit rng)
+  kitchen = Kitchen.breakfast(orders.breakfast(edit rng))
   App { kitchen, rng }
 }
 
@@ -49,11 +50,11 @@ pub fn App.move_selection(edit self, places: Int) {
   @selected_plate = (@selected_plate + places).floor_mod(@kitchen.orders.size)
 }
 
-pub fn App.start_over(edit self) {
-  self = App { ..App.new(@rng.below(Int.max_value())), best_takings: @best_takings }
-}
+pub fn App.start_breakfast(edit self) { @start(Kitchen.breakfast(orders.breakfast(edit @rng))) }
 
-pub fn App.start_rush(edit self) {
-  @start_over()
-  @kitchen = Kitchen.rush_hour(orders.rush_hour(edit @rng))
+pub fn App.start_rush(edit self) { @start(Kitchen.rush_hour(orders.rush_hour(edit @rng))) }
+
+// Of the last game, the player sees only the best takings again.
+fn App.start(edit self, take kitchen: Kitchen) {
+  self = App { kitchen, best_takings: @best_takings, rng: @rng }
 }

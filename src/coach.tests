@@ -1,4 +1,4 @@
-import ./cook { dosa_in, good_beat, measures_in, new_kitchen, press_to, wait }
+import ./cook { dosa_in, good_beat, measures_in, new_breakfast, press_to, wait }
 import ./ladle { Adjustment }
 
 fn obey_cues(edit kitchen: Kitchen) {
@@ -19,7 +19,7 @@ fn obey_cues(edit kitchen: Kitchen) {
 }
 
 test "a cook who does as the cues say gets three stars for every order" {
-  var kitchen = new_kitchen()
+  var kitchen = new_breakfast()
   while not kitchen.is_finished() {
     kitchen.take_next_order()
     press_to(edit kitchen, cook.order(kitchen).dish.width.pressure)
@@ -41,7 +41,7 @@ test "the cues alone fill any order, however much too light the pressure is at t
 
 // Widens the first order's spiral at this beat, and stops as the ladle reaches the ring.
 fn at_the_ring(beat: Int) -> Kitchen {
-  var kitchen = new_kitchen(), ticks = 0
+  var kitchen = new_breakfast(), ticks = 0
   kitchen.adjust(:press_harder)
   kitchen.pour()
   wait(edit kitchen, 10)

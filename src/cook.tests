@@ -11,9 +11,9 @@ import ./queue { Queue }
 // The ticks between one press and the next, for a little under three presses a second.
 pub const good_beat = 9
 
-pub fn new_kitchen() -> Kitchen {
+pub fn new_breakfast() -> Kitchen {
   var rng = random.new(1)
-  Kitchen.new(edit rng)
+  Kitchen.breakfast(orders.breakfast(edit rng))
 }
 
 // Starts a rush in which the customers order these dishes first, and the others in the menu's

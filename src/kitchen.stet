@@ -1,5 +1,4 @@
 // One breakfast or rush hour, from the first pour to the last plate.
-import random
 import ./batter { Cell }
 import ./dosa { Dosa, tears_in_a_tick }
 import ./grid { Spot }
@@ -7,9 +6,9 @@ import ./griddle { Flame, Griddle }
 import ./heat { Heat }
 import ./ladle { Adjustment, Ladle, Pressure, steps_per_tick }
 import ./measure { Measures, Percent }
-import ./orders { Order, breakfast, order_count }
+import ./orders { Order, customers_at_breakfast }
 import ./payment { Payment }
-import ./queue { Customer, Queue, customer_count }
+import ./queue { Customer, Queue, customers_in_rush }
 import ./verdict
 
 pub type Game =
@@ -47,7 +46,7 @@ pub type Kitchen {
   pub readonly griddle: Griddle,
   pub readonly ladle: Ladle,
 }
-  claim @orders.size == if @game is :breakfast { order_count } else { customer_count }
+  claim @orders.size == if @game is :breakfast { customers_at_breakfast } else { customers_in_rush }
   claim if @stage is :served { @plates.size >= 1 }
   // Each plate goes to its own order, and is paid for only in a rush.
   claim every plate in @plates {
@@ -57,7 +56,11 @@ pub type Kitchen {
   }
   // At breakfast, no order is skipped or served twice, and the flame stays on medium.
   claim if @game is :breakfast {
-    (if @stage is :served { @plates.size <= order_count } else { @plates.size < order_count })
+    (if @stage is :served {
+      @plates.size <= customers_at_breakfast
+    } else {
+      @plates.size < customers_at_breakfast
+    })
       and @griddle.flame == :medium
       and every turn in 0..@plates.size { @plates[turn].turn == turn }
   }
@@ -114,17 +117,14 @@ pub type Kitchen {
   // The flame stays set between orders.
   claim every method except [set_flame] { @griddle.flame == (old @griddle).flame }
 
-pub fn Kitchen.new(edit rng: random.Rng) -> Kitchen {
-  Kitchen {
-    game: :breakfast,
-    orders: breakfast(edit rng),
-    griddle: Griddle.new(),
-    ladle: Ladle.new(),
-  }
+pub fn Kitchen.breakfast(take orders: List<Order>) -> Kitchen {
+  require orders.size == customers_at_breakfast
+
+  Kitchen { game: :breakfast, orders, griddle: Griddle.new(), ladle: Ladle.new() }
 }
 
 pub fn Kitchen.rush_hour(take orders: List<Order>) -> Kitchen {
-  require orders.size == customer_count
+  require orders.size == customers_in_rush
 
   Kitchen { game: :rush(Queue.new()), orders, griddle: Griddle.new(), ladle: Ladle.new() }
 }
@@ -151,7 +151,7 @@ pub fn Kitchen.is_finished(self) -> Bool {
   }
 
   match @game {
-    :breakfast => @plates.size == order_count
+    :breakfast => @plates.size == customers_at_breakfast
     :rush(queue) => queue.is_over()
   }
 }

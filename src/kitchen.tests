@@ -1,10 +1,11 @@
-import ./cook { dosa_in, make, measures_in, new_kitchen, press_to, torn_area, wait }
+import random
+import ./cook { dosa_in, make, measures_in, new_breakfast, press_to, torn_area, wait }
 import ./grid
 import ./ladle { Pressure }
 import ./orders { Dish, Width }
 
 test "the cool patch keeps while a plate is on show, and fades before the next pour" {
-  var kitchen = new_kitchen()
+  var kitchen = new_breakfast()
   fresh = kitchen.griddle.iron[grid.center]
   kitchen.pour()
   wait(edit kitchen, 100)
@@ -18,7 +19,7 @@ test "the cool patch keeps while a plate is on show, and fades before the next p
 }
 
 test "only the pressure can be set before the pour" {
-  var kitchen = new_kitchen()
+  var kitchen = new_breakfast()
   for adjustment in [Adjustment.press_harder, :widen, :lift_or_lower] { kitchen.adjust(adjustment) }
   kitchen.pour()
   wait(edit kitchen, 10)
@@ -27,7 +28,7 @@ test "only the pressure can be set before the pour" {
 }
 
 test "each order starts in the middle at light pressure, which can go up and down before the pour" {
-  var kitchen = new_kitchen()
+  var kitchen = new_breakfast()
   _ = make(edit kitchen, :paper)
   kitchen.take_next_order()
   expect kitchen.ladle.pressure == :light
@@ -40,7 +41,7 @@ test "each order starts in the middle at light pressure, which can go up and dow
 }
 
 test "breakfast ends after six plates, however often each is served" {
-  var kitchen = new_kitchen()
+  var kitchen = new_breakfast()
   for _ in 0..8 {
     kitchen.serve()
     kitchen.pour()
@@ -56,7 +57,7 @@ type Move = pour | adjust(Adjustment) | wait(Ticks) | serve | bin | take_next_or
 type Ticks = Int where 0 <= it <= 40
 
 test "every plate holds one ladleful, whatever the cook does" (moves: List<Move>) {
-  var kitchen = new_kitchen()
+  var kitchen = new_breakfast()
   for move in moves {
     match move {
       :pour => kitchen.pour()
@@ -76,12 +77,12 @@ test "every plate holds one ladleful, whatever the cook does" (moves: List<Move>
 
 test "one good spiral gets three stars for any dish, on a fresh griddle or a used one" {
   dish = each(Dish.all)
-  var kitchen = new_kitchen()
+  var kitchen = new_breakfast()
   for _ in 0..2 { expect verdict.points(dish, make(edit kitchen, dish)) >= 90 }
 }
 
 test "a puddle never gets a star, whenever it's served" {
-  var kitchen = new_kitchen()
+  var kitchen = new_breakfast()
   kitchen.pour()
   if each(true, false) { kitchen.adjust(:lift_or_lower) }
   for _ in 0..90 {
@@ -92,7 +93,7 @@ test "a puddle never gets a star, whenever it's served" {
 }
 
 test "a puddle that's stirred but never widened stays within 16 cm, and gets no star" {
-  var kitchen = new_kitchen()
+  var kitchen = new_breakfast()
   press_to(edit kitchen, each(Pressure.all))
   kitchen.pour()
   wait(edit kitchen, each(12, 100))
@@ -106,7 +107,7 @@ test "a puddle that's stirred but never widened stays within 16 cm, and gets no 
 }
 
 test "one good spiral gets three stars for any dish, on the patch of a smaller or larger dosa" {
-  var used = new_kitchen()
+  var used = new_breakfast()
   _ = make(edit used, each(Dish.benne, :paper))
   for dish in Dish.all {
     var kitchen = copy used
@@ -115,19 +116,19 @@ test "one good spiral gets three stars for any dish, on the patch of a smaller o
 }
 
 test "a rushed spiral is small and lumpy" {
-  var kitchen = new_kitchen()
+  var kitchen = new_breakfast()
   rushed = make(edit kitchen, :masala, beat: 4)
   expect rushed.diameter < 28 and rushed.evenness < 70 and rushed.torn_spots == 0
 }
 
 test "a slow spiral tears on hot iron, but not on the last dosa's cool patch" {
-  var kitchen = new_kitchen()
+  var kitchen = new_breakfast()
   expect make(edit kitchen, :masala, beat: 16).torn_spots > 30
   expect make(edit kitchen, :masala, beat: 16).torn_spots == 0
 }
 
 test "bearing down on a set dosa cuts its rim off, which shrinks it" {
-  var kitchen = new_kitchen()
+  var kitchen = new_breakfast()
   cook.spiral(edit kitchen, :medium)
   wait(edit kitchen, 200)
   press_to(edit kitchen, :hard)
@@ -137,7 +138,7 @@ test "bearing down on a set dosa cuts its rim off, which shrinks it" {
 }
 
 test "a ladle that's never lifted cracks the dosa once it has browned" {
-  var kitchen = new_kitchen()
+  var kitchen = new_breakfast()
   cook.spiral(edit kitchen, each(Width.all))
   wait(edit kitchen, 300)
   kitchen.serve()
@@ -145,7 +146,7 @@ test "a ladle that's never lifted cracks the dosa once it has browned" {
 }
 
 test "half a minute of wild keys loses no batter, and what's left can be judged" {
-  var kitchen = new_kitchen(), rng = random.new(each(0..12))
+  var kitchen = new_breakfast(), rng = random.new(each(0..12))
   kitchen.pour()
   for _ in 0..75 {
     key = Adjustment.all[rng.below(Adjustment.all.size)]
@@ -162,7 +163,7 @@ test "half a minute of wild keys loses no batter, and what's left can be judged"
 }
 
 test "at any moment of a slow spiral, easing off tears nothing more in the next tick" {
-  var kitchen = new_kitchen(), spared = 0
+  var kitchen = new_breakfast(), spared = 0
   press_to(edit kitchen, each(Pressure.steady, :firm, :hard))
   kitchen.pour()
   for tick in 0..400 {
@@ -181,7 +182,7 @@ test "at any moment of a slow spiral, easing off tears nothing more in the next 
 
 test "a slow spiral tears less in all at a lighter pressure" {
   counts = Pressure.all.map(pressure => {
-    var kitchen = new_kitchen()
+    var kitchen = new_breakfast()
     press_to(edit kitchen, pressure)
     cook.spiral(edit kitchen, :small, beat: 24)
     torn_area(kitchen)
@@ -191,7 +192,7 @@ test "a slow spiral tears less in all at a lighter pressure" {
 }
 
 test "a dosa that's poured on the last one's patch lags behind one on fresh iron, all the way" {
-  var used = new_kitchen(), fresh = new_kitchen()
+  var used = new_breakfast(), fresh = new_breakfast()
   _ = make(edit used, each(Dish.kal, :paper))
   used.take_next_order()
   wait(edit used, each(0, 250))
@@ -219,7 +220,7 @@ fn pour_and_lift(edit kitchen: Kitchen) {
 }
 
 test "a binned dosa leaves its cool patch and the pressure, and nothing else" {
-  var kitchen = new_kitchen()
+  var kitchen = new_breakfast()
   cook.prepare(edit kitchen, :masala, beat: 24)
   expect torn_area(kitchen) > 0
   cooled = kitchen.griddle
@@ -232,7 +233,7 @@ test "a binned dosa leaves its cool patch and the pressure, and nothing else" {
 }
 
 test "there's nothing to bin before the pour, after a bin or once the dosa is served" {
-  var kitchen = new_kitchen()
+  var kitchen = new_breakfast()
   kitchen.adjust(:press_harder)
   if each(true, false) {
     cook.spiral(edit kitchen, :small)

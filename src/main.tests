@@ -180,7 +180,7 @@ fn type_moves(moves: Moves) -> Duration {
 
 // Makes the same dosa with no terminal and no clock.
 fn count_out_moves(moves: Moves) -> Kitchen {
-  var kitchen = cook.new_kitchen()
+  var kitchen = cook.new_breakfast()
   cook.press_to(edit kitchen, :firm)
   kitchen.pour()
   for (move, ticks) in moves {
@@ -249,7 +249,7 @@ test "an arrow that stalls acts as its last part arrives, and the game keeps tim
   Stdin.after(arrival, middle + letter)
   screen = play_and_serve(arrival + heat.tick * 3, bytes_per_second: 1_000_000)
 
-  var kitchen = cook.new_kitchen()
+  var kitchen = cook.new_breakfast()
   kitchen.pour()
   for first in [Adjustment.press_harder, :press_harder, :widen, :widen] { kitchen.adjust(first) }
   cook.wait(edit kitchen, ticks)

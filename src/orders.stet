@@ -1,7 +1,7 @@
 // The menu, and who orders what.
 import random
 import ./ladle { Pressure }
-import ./queue { customer_count }
+import ./queue { customers_in_rush }
 
 // `pressure` is the one that spreads a ladleful to about this width, and `price` is in rupees.
 pub table Width | centimeters: Size | pressure: Pressure | price: Size {
@@ -38,11 +38,11 @@ const customers: List<Text> = [
 
 // The orders get harder, but not steadily, so the last cool patch seldom fits the next dosa.
 const widths: List<Width> = [:medium, :small, :large, :medium, :large, :giant]
-pub const order_count = 6
+pub const customers_at_breakfast = 6
 
 // No dish or customer comes twice.
 pub fn breakfast(edit rng: random.Rng) -> List<Order> {
-  claim result.size == order_count
+  claim result.size == customers_at_breakfast
 
   var names = copy customers, menu = Dish.all.map(dish => dish), orders = List<Order>()
   rng.shuffle(edit names)
@@ -57,10 +57,10 @@ pub fn breakfast(edit rng: random.Rng) -> List<Order> {
 
 // Every customer comes once, and every dish is ordered once.
 pub fn rush_hour(edit rng: random.Rng) -> List<Order> {
-  claim result.size == customer_count
+  claim result.size == customers_in_rush
 
   var names = copy customers, menu = Dish.all.map(dish => dish)
   rng.shuffle(edit names)
   rng.shuffle(edit menu)
-  List.filled_by(customer_count, turn => Order { customer: names[turn], dish: menu[turn] })
+  List.filled_by(customers_in_rush, turn => Order { customer: names[turn], dish: menu[turn] })
 }

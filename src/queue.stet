@@ -1,10 +1,10 @@
 // The customers of a rush hour: when each comes, how long they wait, and who's chosen.
 import ./heat { ticks_per_second }
 
-pub const customer_count = 10
+pub const customers_in_rush = 10
 
 // Customers are numbered in order of arrival.
-pub type Customer = Int where 0 <= it < customer_count
+pub type Customer = Int where 0 <= it < customers_in_rush
 
 const arrival_gap = 10 * ticks_per_second
 const patience = 40 * ticks_per_second
@@ -18,7 +18,7 @@ pub type Standing = coming | waiting | staying | served | left
 pub type Queue {
   // The ticks since the rush started.
   pub readonly now: Size = 0,
-  pub readonly standings: [Standing; customer_count],
+  pub readonly standings: [Standing; customers_in_rush],
   pub readonly chosen: Customer? = none,
 }
   // Everyone comes on time, and waits for exactly 40 seconds unless they've been poured for.
@@ -55,13 +55,13 @@ pub spec fn Queue.follows(self, before: Queue) -> Bool {
 
 fn is_there(standing: Standing) -> Bool { standing is :waiting | :staying }
 
-fn longest_waiting(standings: [Standing; customer_count]) -> Customer? {
+fn longest_waiting(standings: [Standing; customers_in_rush]) -> Customer? {
   Customer.of(try standings.find_where(standing => is_there(standing)))
 }
 
 pub fn Queue.new() -> Queue {
-  var standings = [Standing.coming; customer_count]
-  for customer in 0..customer_count {
+  var standings = [Standing.coming; customers_in_rush]
+  for customer in 0..customers_in_rush {
     if arrival(customer) == 0 { standings[customer] = :waiting }
   }
 
@@ -71,7 +71,7 @@ pub fn Queue.new() -> Queue {
 // Returns those who are there, in order of arrival.
 pub fn Queue.line(self) -> List<Customer> {
   var line = List<Customer>()
-  for customer in 0..customer_count {
+  for customer in 0..customers_in_rush {
     if is_there(@standings[customer]) { line.push(customer) }
   }
 
@@ -105,7 +105,7 @@ pub fn Queue.tick(edit self) {
   claim if (old self).is_chosen_staying() { @chosen == old @chosen }
 
   @now += 1
-  for customer in 0..customer_count {
+  for customer in 0..customers_in_rush {
     edit standing = @standings[customer]
     if standing is :coming and @now >= arrival(customer) { standing = :waiting }
     if standing is :waiting and @now >= arrival(customer) + patience { standing = :left }

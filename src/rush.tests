@@ -1,5 +1,5 @@
 // Whole rush hours, played in the kitchen with no screen.
-import ./cook { new_kitchen, new_rush, queue_in, wait }
+import ./cook { new_breakfast, new_rush, queue_in, wait }
 import ./grid
 import ./griddle { Flame }
 import ./kitchen { Kitchen, Plate }
@@ -18,7 +18,7 @@ fn serve_after(edit kitchen: Kitchen, ticks: Int) -> Plate {
 }
 
 test "the second customer can be served first, with the dosa that breakfast would have made" {
-  var kitchen = new_rush([:kal, :plain]), breakfast = new_kitchen()
+  var kitchen = new_rush([:kal, :plain]), breakfast = new_breakfast()
   kitchen.choose_next()
   spiral_and_lift(edit kitchen)
   kitchen.choose_next()

@@ -1,5 +1,5 @@
 import extra/tui { Color, Frame }
-import ./cook { make, new_kitchen }
+import ./cook { make, new_breakfast }
 import ./dosa { Dosa }
 import ./griddle { Flame, Griddle }
 import ./picture { Medium }
@@ -42,7 +42,7 @@ test "a browner cell is drawn darker" {
 }
 
 test "the griddle shows the last dosa's cool patch, and then the puddle and the ladle" {
-  var kitchen = new_kitchen()
+  var kitchen = new_breakfast()
   expect symbols(griddle(kitchen)).count(".") == 0
   _ = make(edit kitchen, :plain)
   kitchen.take_next_order()
@@ -174,7 +174,7 @@ test "every mark of a tear shows where it is, at any size and in any medium" (
 }
 
 test "a dosa has the same colors on the griddle as on its plate" {
-  var kitchen = new_kitchen()
+  var kitchen = new_breakfast()
   cook.prepare(edit kitchen, :masala, beat: 24)
   dosa = cook.dosa_in(kitchen)
   (bowl_x, bowl_y) = kitchen.ladle.position()
@@ -193,7 +193,7 @@ test "a dosa has the same colors on the griddle as on its plate" {
 }
 
 test "in color, the cool patch is blue and hot iron is red" {
-  var kitchen = new_kitchen()
+  var kitchen = new_breakfast()
   hot = griddle(kitchen)
   _ = make(edit kitchen, :plain)
   kitchen.take_next_order()
@@ -262,7 +262,7 @@ test "a dosa's cool patch shows at any flame, even one that has just changed, an
 }
 
 test "the ring on the griddle is just outside the size of the current order" {
-  var kitchen = new_kitchen()
+  var kitchen = new_breakfast()
   for order in copy kitchen.orders {
     wanted = order.dish.width.centimeters
     expect spots_with('\'', griddle(kitchen)) == grid.spots.filter(spot => {
@@ -276,7 +276,7 @@ test "the ring on the griddle is just outside the size of the current order" {
 }
 
 test "the ladle is drawn where it presses, is red once it drags, and is ^ when it's lifted" {
-  var kitchen = new_kitchen()
+  var kitchen = new_breakfast()
   cook.spiral(edit kitchen, :medium)
   (ticks, symbol, color) =
     each((0, '@', Color.rgb(116, 135, 154)), (200, '!', Color.rgb(240, 48, 32)))
@@ -293,7 +293,7 @@ test "the ladle is drawn where it presses, is red once it drags, and is ^ when i
 }
 
 test "in symbols, scars never hide the ladle" {
-  var kitchen = new_kitchen()
+  var kitchen = new_breakfast()
   cook.spiral(edit kitchen, :giant, beat: 24)
   rim = spots_with('!', griddle(kitchen)) + spots_with('@', griddle(kitchen))
   shown = tiles.of_picture(griddle(kitchen), picture_size, :symbols)
@@ -315,7 +315,7 @@ fn without_ladle(kitchen: Kitchen) -> Picture {
 }
 
 test "a lifted ladle shows, unlike a lowered one, over batter and over bare iron" {
-  var kitchen = new_kitchen()
+  var kitchen = new_breakfast()
   kitchen.pour()
   (lowered_taps, lifted_taps) = each((8, 0), (0, 14))
   for tap in 0..lowered_taps + lifted_taps {

@@ -9,7 +9,7 @@ import ./kitchen { Kitchen, Plate }
 import ./ladle { Pressure }
 import ./orders { Dish, Order }
 import ./payment { Payment }
-import ./queue { Queue, customer_count }
+import ./queue { Queue, customers_in_rush }
 import ./styles
 import ./verdict { Fault, max_stars }
 
@@ -58,7 +58,7 @@ fn guidance(progress: Progress, pressure: Pressure) {
 
 // There's always room for the longest queue, so that the gauges below it stay still. That's a row
 // for each customer, and a second for the chosen one. A short queue has two rows for everyone.
-const queue_rows = customer_count + 1
+const queue_rows = customers_in_rush + 1
 const impatient_seconds = 10
 
 fn customers(queue: Queue, orders: [Order]) {

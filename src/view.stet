@@ -6,7 +6,7 @@ import ./griddle { Flame }
 import ./heat
 import ./kitchen { Kitchen, Plate }
 import ./ladle { Adjustment }
-import ./orders { order_count }
+import ./orders { customers_at_breakfast }
 import ./picture { Medium, Picture }
 import ./scenes
 import ./sidebar
@@ -71,14 +71,14 @@ fn title_bar(app: App) {
 fn breakfast_status(kitchen: Kitchen) {
   stars = kitchen.plates.sum(plate => plate.stars())
   progress = if not kitchen.is_finished() and kitchen.turn() is some(turn) {
-    "order {turn + 1} of {order_count}"
+    "order {turn + 1} of {customers_at_breakfast}"
   } else {
     "breakfast is served"
   }
 
   ui.label(progress, style: styles.quiet)
   ui.spacer()
-  ui.label("★ {stars} of {order_count * verdict.max_stars}", style: styles.heading)
+  ui.label("★ {stars} of {customers_at_breakfast * verdict.max_stars}", style: styles.heading)
   ui.label("score {kitchen.plates.sum(plate => plate.points())}")
 }
 
@@ -173,7 +173,7 @@ fn summary_screen(edit app: App, medium: Medium) {
     app.screen = :close_up
   }
 
-  if is_letter_pressed('n') { app.start_over() }
+  if is_letter_pressed('n') { app.start_breakfast() }
   if is_letter_pressed('r') { app.start_rush() }
 }
 

@@ -20,7 +20,7 @@ fn pour_and_tap(edit kitchen: Kitchen, pressure: Pressure, delay: Delay, beat: B
 }
 
 test "a ladle that lingers, on a puddle or after a good spiral, is warned for half a second" {
-  var kitchen = cook.new_kitchen(), cues = List<coach.Cue?>()
+  var kitchen = cook.new_breakfast(), cues = List<coach.Cue?>()
   if each(true, false) {
     pour_and_tap(edit kitchen, each(Pressure.all), delay: 0, beat: cook.good_beat, taps: 0)
   } else {
@@ -74,7 +74,7 @@ test "wherever a spiral stops, and whatever the flame does, the ladle is red bef
   set_time_limit(120s)
 
   // On a medium flame, a tear can be ten seconds in coming.
-  var breakfast = cook.new_kitchen()
+  var breakfast = cook.new_breakfast()
   pour_and_tap(edit breakfast, pressure, delay, beat, taps)
   leave_ladle_alone(edit breakfast, ticks: beat + 250)
 
