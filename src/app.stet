@@ -1,7 +1,7 @@
 // All that the program remembers: the game in progress, the best rush, and which screen is showing.
 import random
 import ./kitchen { Kitchen }
-import ./orders
+import ./orders { Customer }
 import ./stopwatch { Stopwatch }
 
 // After a game, `summary` shows every plate and `close_up` shows the selected one.
@@ -10,7 +10,7 @@ pub type Screen = kitchen | paused | summary | close_up
 pub type App {
   pub kitchen: Kitchen,
   pub screen: Screen = :kitchen,
-  pub readonly selected_plate: Size = 0,
+  pub readonly selected_customer: Customer = 0,
   // The most that any finished rush has taken.
   pub readonly best_takings: Int = 0,
   stopwatch: Stopwatch = Stopwatch.new(),
@@ -47,7 +47,7 @@ fn App.show_table(edit self) {
 }
 
 pub fn App.move_selection(edit self, places: Int) {
-  @selected_plate = (@selected_plate + places).floor_mod(@kitchen.orders.size)
+  @selected_customer = (@selected_customer + places).floor_mod(@kitchen.orders.size)
 }
 
 pub fn App.start_breakfast(edit self) { @start(Kitchen.breakfast(orders.breakfast(edit @rng))) }

@@ -20,8 +20,8 @@ pub fn new_breakfast() -> Kitchen {
 // order.
 pub fn new_rush(first: [Dish] = []) -> Kitchen {
   var rng = random.new(1), placed = orders.rush_hour(edit rng)
-  for turn, dish in first + Dish.all.filter(dish => not first.has(dish)) {
-    placed[turn].dish = dish
+  for customer, dish in first + Dish.all.filter(dish => not first.has(dish)) {
+    placed[customer].dish = dish
   }
 
   Kitchen.rush_hour(placed)

@@ -6,9 +6,9 @@ import ./griddle { Flame, Griddle }
 import ./heat { Heat }
 import ./ladle { Adjustment, Ladle, Pressure, steps_per_tick }
 import ./measure { Measures, Percent }
-import ./orders { Order, customers_at_breakfast }
+import ./orders { Customer, Order, customers_at_breakfast, customers_in_rush }
 import ./payment { Payment }
-import ./queue { Customer, Queue, customers_in_rush }
+import ./queue { Queue }
 import ./verdict
 
 pub type Game =
@@ -21,8 +21,7 @@ pub type Stage =
   | served  // The last plate is on show, and time stands still.
 
 pub data Plate {
-  // The position of its order.
-  turn: Size,
+  customer: Customer,
   order: Order,
   dosa: Dosa,
   measures: Measures,
@@ -50,8 +49,8 @@ pub type Kitchen {
   claim if @stage is :served { @plates.size >= 1 }
   // Each plate goes to its own order, and is paid for only in a rush.
   claim every plate in @plates {
-    plate.turn < @orders.size
-      and plate.order == @orders[plate.turn]
+    plate.customer < @orders.size
+      and plate.order == @orders[plate.customer]
       and (plate.payment is none) == (@game is :breakfast)
   }
   // At breakfast, no order is skipped or served twice, and the flame stays on medium.
@@ -62,12 +61,12 @@ pub type Kitchen {
       @plates.size < customers_at_breakfast
     })
       and @griddle.flame == :medium
-      and every turn in 0..@plates.size { @plates[turn].turn == turn }
+      and every customer in 0..@plates.size { @plates[customer].customer == customer }
   }
   // In a rush, each customer who has been served has one plate, and nobody else has any.
   claim if @game is :rush(queue) {
     every customer: Customer {
-      @plates.count(plate => plate.turn == customer)
+      @plates.count(plate => plate.customer == customer)
         == if queue.standings[customer] is :served { 1 } else { 0 }
     }
   }
@@ -100,7 +99,9 @@ pub type Kitchen {
   claim every method except [serve] { @plates == old @plates }
   // A dosa stays on the griddle, for the same order, until it's served or binned.
   claim every method except [serve, bin] {
-    if old @stage is :cooking(_) { @stage is :cooking(_) and @turn() == (old self).turn() }
+    if old @stage is :cooking(_) {
+      @stage is :cooking(_) and @customer() == (old self).customer()
+    }
   }
   // Only time changes a dosa that's on the griddle, so no key can repair or replace it there.
   claim every method except [tick, serve, bin] {
@@ -129,23 +130,23 @@ pub fn Kitchen.rush_hour(take orders: List<Order>) -> Kitchen {
   Kitchen { game: :rush(Queue.new()), orders, griddle: Griddle.new(), ladle: Ladle.new() }
 }
 
-// Returns the position of the order that's being made, or has just been served. It's none while a
-// rush's queue is empty.
-pub fn Kitchen.turn(self) -> Size? {
-  if @stage is :served { return @plates[@plates.size - 1].turn }
+// Returns whose order is being made, or has just been served. It's none while a rush's queue is
+// empty.
+pub fn Kitchen.customer(self) -> Customer? {
+  if @stage is :served { return @plates[@plates.size - 1].customer }
   match @game {
     :breakfast => @plates.size
     :rush(queue) => try queue.chosen
   }
 }
 
-pub fn Kitchen.order(self) -> Order? { @orders[try @turn()] }
+pub fn Kitchen.order(self) -> Order? { @orders[try @customer()] }
 
 pub fn Kitchen.is_finished(self) -> Bool {
   // A rush ends just when everyone has either had a plate or left, and nobody has done both.
   claim if @game is :rush(queue) {
     result == every customer: Customer {
-      @plates.count(plate => plate.turn == customer)
+      @plates.count(plate => plate.customer == customer)
         == if queue.standings[customer] is :left { 0 } else { 1 }
     }
   }
@@ -156,8 +157,8 @@ pub fn Kitchen.is_finished(self) -> Bool {
   }
 }
 
-pub fn Kitchen.plate_for(self, turn: Size) -> read Plate? {
-  @plates.first_where(plate => plate.turn == turn)
+pub fn Kitchen.plate_for(self, customer: Customer) -> read Plate? {
+  @plates.first_where(plate => plate.customer == customer)
 }
 
 pub fn Kitchen.takings(self) -> Int {
@@ -187,8 +188,8 @@ pub fn Kitchen.set_flame(edit self, flame: Flame) {
 
 pub fn Kitchen.pour(edit self) {
   // It's for whoever is chosen, and is refused only if nobody is there.
-  claim @turn() == (old self).turn()
-  claim if old @stage is :waiting { (@stage is :cooking(_)) == (@turn() is not none) }
+  claim @customer() == (old self).customer()
+  claim if old @stage is :waiting { (@stage is :cooking(_)) == (@customer() is not none) }
 
   // It's a fresh ladleful, with nothing from any earlier dosa, and never replaces one.
   claim if @stage is :cooking(poured) {
@@ -201,7 +202,7 @@ pub fn Kitchen.pour(edit self) {
     @is_staying(customer) == ((old self).is_staying(customer) or is_poured_for)
   }
 
-  if @stage is not :waiting or @turn() is none { return }
+  if @stage is not :waiting or @customer() is none { return }
   @stage = :cooking(Dosa.pour())
   if edit @game is :rush(queue) { queue.keep_chosen() }
 }
@@ -278,17 +279,17 @@ pub fn Kitchen.serve(edit self) {
   claim if old @stage is :cooking(_) and old @game is :rush(before) {
     plate = @plates[old @plates.size]
     before.chosen is some(chosen)
-      and plate.turn == chosen
+      and plate.customer == chosen
       and plate.payment is some(paid)
       and paid == Payment.of(plate.order.dish.width, plate.stars(), before.seconds_left(chosen))
       and @takings() == (old self).takings() + paid.bill + paid.tip
   }
 
   :cooking(dosa) = @stage else return
-  turn = @turn() else panic("the dosa is for nobody")
-  var plate = Plate { turn, order: @orders[turn], dosa, measures: Measures.of(dosa.cells) }
+  customer = @customer() else panic("the dosa is for nobody")
+  var plate = Plate { customer, order: @orders[customer], dosa, measures: Measures.of(dosa.cells) }
   if edit @game is :rush(queue) {
-    plate.payment = Payment.of(plate.order.dish.width, plate.stars(), queue.seconds_left(turn))
+    plate.payment = Payment.of(plate.order.dish.width, plate.stars(), queue.seconds_left(customer))
     queue.serve_chosen()
   }
 
@@ -308,7 +309,9 @@ pub fn Kitchen.bin(edit self) {
   }
 
   // It costs no order, customer, time or money.
-  claim @turn() == (old self).turn() and @game == old @game and @takings() == (old self).takings()
+  claim @customer() == (old self).customer()
+    and @game == old @game
+    and @takings() == (old self).takings()
 
   if @stage is not :cooking(_) { return }
   @stage = :waiting

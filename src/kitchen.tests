@@ -226,7 +226,7 @@ test "a binned dosa leaves its cool patch and the pressure, and nothing else" {
   cooled = kitchen.griddle
   kitchen.bin()
   expect kitchen.griddle == cooled and cooled.iron[grid.center] < 200 * heat.degree
-  expect kitchen.stage is :waiting and kitchen.turn() == 0 and kitchen.plates.is_empty()
+  expect kitchen.stage is :waiting and kitchen.customer() == 0 and kitchen.plates.is_empty()
   expect kitchen.ladle == Ladle.new(Dish.masala.width.pressure) and kitchen.binned == 1
   kitchen.pour()
   expect dosa_in(kitchen).cells == Dosa.pour().cells
@@ -243,5 +243,5 @@ test "there's nothing to bin before the pour, after a bin or once the dosa is se
   before = kitchen
   kitchen.bin()
   expect kitchen.binned == before.binned and kitchen.ladle == before.ladle
-  expect kitchen.turn() == before.turn() and kitchen.plates.size == before.plates.size
+  expect kitchen.customer() == before.customer() and kitchen.plates.size == before.plates.size
 }

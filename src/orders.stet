@@ -1,7 +1,6 @@
 // The menu, and who orders what.
 import random
 import ./ladle { Pressure }
-import ./queue { customers_in_rush }
 
 // `pressure` is the one that spreads a ladleful to about this width, and `price` is in rupees.
 pub table Width | centimeters: Size | pressure: Pressure | price: Size {
@@ -30,26 +29,33 @@ pub table Dish | title: Str        | width: Width | crispness: Crispness {
   paper        | "Paper dosa"      | :giant       | :crisp
 }
 
-pub data Order { customer: Text, dish: Dish }
+pub const customers_at_breakfast = 6
+pub const customers_in_rush = 10
 
-const customers: List<Text> = [
+// In either game, customers are numbered from 0 in order of arrival. That's also the position of
+// their order, and their place at the table.
+pub type Customer = Int where 0 <= it < customers_in_rush
+
+// `name` is the customer's.
+pub data Order { name: Text, dish: Dish }
+
+const customer_names: List<Text> = [
   "Meena", "Ravi", "Lakshmi", "Imran", "Kavya", "Joseph", "Anand", "Farah", "Selvi", "Gopal",
 ]
 
 // The orders get harder, but not steadily, so the last cool patch seldom fits the next dosa.
 const widths: List<Width> = [:medium, :small, :large, :medium, :large, :giant]
-pub const customers_at_breakfast = 6
 
 // No dish or customer comes twice.
 pub fn breakfast(edit rng: random.Rng) -> List<Order> {
   claim result.size == customers_at_breakfast
 
-  var names = copy customers, menu = Dish.all.map(dish => dish), orders = List<Order>()
+  var names = copy customer_names, menu = Dish.all.map(dish => dish), orders = List<Order>()
   rng.shuffle(edit names)
   rng.shuffle(edit menu)
-  for turn, width in widths {
+  for customer, width in widths {
     choice = menu.find_where(dish => dish.width == width) else panic("the menu is too short")
-    orders.push(Order { customer: names[turn], dish: menu.remove(choice) })
+    orders.push(Order { name: names[customer], dish: menu.remove(choice) })
   }
 
   orders
@@ -59,8 +65,11 @@ pub fn breakfast(edit rng: random.Rng) -> List<Order> {
 pub fn rush_hour(edit rng: random.Rng) -> List<Order> {
   claim result.size == customers_in_rush
 
-  var names = copy customers, menu = Dish.all.map(dish => dish)
+  var names = copy customer_names, menu = Dish.all.map(dish => dish)
   rng.shuffle(edit names)
   rng.shuffle(edit menu)
-  List.filled_by(customers_in_rush, turn => Order { customer: names[turn], dish: menu[turn] })
+  List.filled_by(customers_in_rush, customer => Order {
+    name: names[customer],
+    dish: menu[customer],
+  })
 }

@@ -1,10 +1,6 @@
 // The customers of a rush hour: when each comes, how long they wait, and who's chosen.
 import ./heat { ticks_per_second }
-
-pub const customers_in_rush = 10
-
-// Customers are numbered in order of arrival.
-pub type Customer = Int where 0 <= it < customers_in_rush
+import ./orders { Customer, customers_in_rush }
 
 const arrival_gap = 10 * ticks_per_second
 const patience = 40 * ticks_per_second

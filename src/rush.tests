@@ -44,7 +44,7 @@ test "a pour on a customer's last tick keeps them, but earns no tip" {
   wait(edit kitchen, 999)
   spiral_and_lift(edit kitchen)
   plate = serve_after(edit kitchen, 240)
-  expect plate.turn == 0 and plate.points() == 99 and plate.payment == Payment { bill: 50 }
+  expect plate.customer == 0 and plate.points() == 99 and plate.payment == Payment { bill: 50 }
   expect queue_in(kitchen).standings[..3] == [:served, :left, :left]
   expect queue_in(kitchen).line() == [3, 4, 5, 6]
 }
@@ -68,11 +68,11 @@ test "puddles earn nothing, and nothing can be poured until the next customer co
   kitchen.pour()
   kitchen.choose_next()
   expect kitchen.stage is :waiting
-    and kitchen.turn() is none
+    and kitchen.customer() is none
     and queue_in(kitchen).line().is_empty()
   kitchen.tick()
   kitchen.pour()
-  expect kitchen.stage is :cooking(_) and kitchen.turn() == 2
+  expect kitchen.stage is :cooking(_) and kitchen.customer() == 2
 }
 
 test "the pressure stays when another customer is chosen, or the chosen one leaves" {
@@ -80,7 +80,7 @@ test "the pressure stays when another customer is chosen, or the chosen one leav
   kitchen.adjust(:press_harder)
   kitchen.choose_next()
   wait(edit kitchen, 1000)
-  expect kitchen.turn() == 2 and kitchen.ladle.pressure == :steady
+  expect kitchen.customer() == 2 and kitchen.ladle.pressure == :steady
 }
 
 test "a giant spiral tears on a high flame" {
@@ -100,7 +100,7 @@ fn worked_rush(usual: Flame, wide: Flame) -> Kitchen {
 
 test "on a medium flame, three customers leave" {
   kitchen = worked_rush(usual: :medium, wide: :medium)
-  expect kitchen.plates.map(plate => plate.turn) == [0, 1, 2, 3, 4, 7, 9]
+  expect kitchen.plates.map(plate => plate.customer) == [0, 1, 2, 3, 4, 7, 9]
   expect queue_in(kitchen).standings.count(standing => standing is :left) == 3
   expect kitchen.takings() == 399
 }
@@ -122,7 +122,7 @@ test "a customer whose dosa was binned never leaves, chosen or not, but loses th
   kitchen.bin()
   if each(true, false) { kitchen.choose_next() }
   wait(edit kitchen, 4000)
-  expect queue_in(kitchen).line() == [0] and kitchen.turn() == 0 and not kitchen.is_finished()
+  expect queue_in(kitchen).line() == [0] and kitchen.customer() == 0 and not kitchen.is_finished()
   spiral_and_lift(edit kitchen)
   expect serve_after(edit kitchen, 240).payment == Payment { bill: 50 } and kitchen.is_finished()
 }
@@ -133,12 +133,12 @@ test "a dosa can be binned after its customer's time is up, and someone else ser
   wait(edit kitchen, 1100)
   kitchen.bin()
   kitchen.tick()
-  expect kitchen.turn() == 0
+  expect kitchen.customer() == 0
   kitchen.choose_next()
   kitchen.pour()
-  expect serve_after(edit kitchen, 0).turn == 2
+  expect serve_after(edit kitchen, 0).customer == 2
   kitchen.take_next_order()
-  expect kitchen.turn() == 0 and queue_in(kitchen).line() == [0, 3, 4, 5]
+  expect kitchen.customer() == 0 and queue_in(kitchen).line() == [0, 3, 4, 5]
 }
 
 test "a dosa for someone whose first was binned can't be passed to another customer" {
@@ -151,5 +151,5 @@ test "a dosa for someone whose first was binned can't be passed to another custo
 
   kitchen.pour()
   kitchen.choose_next()
-  expect serve_after(edit kitchen, 0).turn == 0
+  expect serve_after(edit kitchen, 0).customer == 0
 }

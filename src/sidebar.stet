@@ -7,9 +7,9 @@ import ./griddle { Flame, Griddle }
 import ./heat
 import ./kitchen { Kitchen, Plate }
 import ./ladle { Pressure }
-import ./orders { Dish, Order }
+import ./orders { Dish, Order, customers_in_rush }
 import ./payment { Payment }
-import ./queue { Queue, customers_in_rush }
+import ./queue { Queue }
 import ./styles
 import ./verdict { Fault, max_stars }
 
@@ -191,12 +191,12 @@ fn ticket(order: Order) {
   })
 }
 
-fn title_of(order: Order) -> Text { "{order.dish.title} for {order.customer}" }
+fn title_of(order: Order) -> Text { "{order.dish.title} for {order.name}" }
 
 fn wish_for(dish: Dish) -> Text {
   "{dish.width.name} ({dish.width.centimeters} cm) and {dish.crispness.name}"
 }
 
 fn one_line_for(order: Order) -> Text {
-  "{order.customer}: {order.dish.width.name} and {order.dish.crispness.name}"
+  "{order.name}: {order.dish.width.name} and {order.dish.crispness.name}"
 }

@@ -6,7 +6,7 @@ import ./griddle { Flame }
 import ./heat
 import ./kitchen { Kitchen, Plate }
 import ./ladle { Adjustment }
-import ./orders { customers_at_breakfast }
+import ./orders { Customer, customers_at_breakfast }
 import ./picture { Medium, Picture }
 import ./scenes
 import ./sidebar
@@ -70,8 +70,8 @@ fn title_bar(app: App) {
 
 fn breakfast_status(kitchen: Kitchen) {
   stars = kitchen.plates.sum(plate => plate.stars())
-  progress = if not kitchen.is_finished() and kitchen.turn() is some(turn) {
-    "order {turn + 1} of {customers_at_breakfast}"
+  progress = if not kitchen.is_finished() and kitchen.customer() is some(customer) {
+    "order {customer + 1} of {customers_at_breakfast}"
   } else {
     "breakfast is served"
   }
@@ -153,9 +153,9 @@ fn summary_screen(edit app: App, medium: Medium) {
     ui.spacer()
     for first in [0, per_row] {
       ui.row(height: :fixed(height + caption_rows), () => {
-        for turn in first..first + per_row {
+        for customer in first..first + per_row {
           ui.spacer()
-          place(app.kitchen, turn, turn == app.selected_plate, height, medium)
+          place(app.kitchen, customer, customer == app.selected_customer, height, medium)
         }
 
         ui.spacer()
@@ -169,7 +169,7 @@ fn summary_screen(edit app: App, medium: Medium) {
   key_line("← → choose   Enter look closer   n new breakfast   r rush hour")
   if ui.is_pressed(:left) or is_letter_pressed('a') { app.move_selection(-1) }
   if ui.is_pressed(:right) or is_letter_pressed('d') { app.move_selection(1) }
-  if app.kitchen.plate_for(app.selected_plate) is not none and ui.is_pressed(:enter) {
+  if app.kitchen.plate_for(app.selected_customer) is not none and ui.is_pressed(:enter) {
     app.screen = :close_up
   }
 
@@ -178,8 +178,8 @@ fn summary_screen(edit app: App, medium: Medium) {
 }
 
 // One customer's place at the table, which has an empty leaf if they left.
-fn place(kitchen: Kitchen, turn: Size, is_selected: Bool, rows: Size, medium: Medium) {
-  served = kitchen.plate_for(turn)
+fn place(kitchen: Kitchen, customer: Customer, is_selected: Bool, rows: Size, medium: Medium) {
+  served = kitchen.plate_for(customer)
   title_style = Style { ..styles.page, reverse: is_selected }
   ui.column(width: :fixed(max(2 * rows, caption_columns)), () => {
     ui.row(height: :fixed(rows), () => ui.canvas(width: :fixed(2 * rows), (edit frame) => {
@@ -192,7 +192,7 @@ fn place(kitchen: Kitchen, turn: Size, is_selected: Bool, rows: Size, medium: Me
       leaf.draw(edit frame, medium)
     }))
 
-    ui.label(kitchen.orders[turn].dish.title, style: title_style, align: :center)
+    ui.label(kitchen.orders[customer].dish.title, style: title_style, align: :center)
     plate = served else return ui.label("left", style: styles.alert, align: :center)
     ui.label("{sidebar.stars(plate)} {plate.points()}", style: styles.heading, align: :center)
     paid = plate.payment else return
@@ -202,7 +202,7 @@ fn place(kitchen: Kitchen, turn: Size, is_selected: Bool, rows: Size, medium: Me
 }
 
 fn close_up_screen(edit app: App, medium: Medium) {
-  plate = app.kitchen.plate_for(app.selected_plate) else panic("the leaf is empty")
+  plate = app.kitchen.plate_for(app.selected_customer) else panic("the leaf is empty")
   reviewed_plate(plate, medium)
   key_line("Space back to the table")
   if ui.is_pressed(:char(' ')) or ui.is_pressed(:escape) { app.screen = :summary }

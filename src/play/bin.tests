@@ -51,7 +51,7 @@ test "B bins a torn dosa, lifted or lowered, and the next starts afresh at the s
   expect ladle.position() == (0.0, 0.0) and not ladle.is_lifted and ladle.pressure == :hard
   player.play([:serve])
   plate = player.app.kitchen.plates[0]
-  expect plate.turn == 0
+  expect plate.customer == 0
     and plate.measures is Measures { diameter: 15, raw: 100, torn_spots: 0, .. }
 }
 

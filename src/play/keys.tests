@@ -55,7 +55,7 @@ test "pausing and the table's letters work with Caps Lock on" {
   player.press("P")
   player.serve_puddles(6)
   player.press("DDA")
-  expect player.app.selected_plate == 1
+  expect player.app.selected_customer == 1
   player.press("N")
   expect player.screen().contains("order 1 of 6")
 }

@@ -2,7 +2,7 @@
 import /src/cook
 import /src/dosa { Dosa }
 import /src/measure { Measures }
-import /src/orders { Dish }
+import /src/orders { Customer, Dish }
 import /src/picture { Medium }
 import /src/tiles
 import /src/verdict { Fault }
@@ -10,8 +10,8 @@ import ./player { Action, Player }
 import ./shown
 
 // Judges a dosa against an order afresh, without looking at the plates.
-pub fn points_for(player: Player, made: Dosa, turn: Size) -> Int {
-  verdict.points(player.app.kitchen.orders[turn].dish, Measures.of(made.cells))
+pub fn points_for(player: Player, made: Dosa, customer: Customer) -> Int {
+  verdict.points(player.app.kitchen.orders[customer].dish, Measures.of(made.cells))
 }
 
 pub table star_row(points: Int) -> Str {
@@ -22,16 +22,16 @@ pub table star_row(points: Int) -> Str {
 }
 
 // Checks that this dosa is on show, and is judged against this order.
-pub fn expect_review(edit player: Player, made: Dosa, turn: Size) {
+pub fn expect_review(edit player: Player, made: Dosa, customer: Customer) {
   for medium in Medium.all {
     player.medium = medium
     expect shown.places_of(edit player, made, tiles.picture_size).size == 1
   }
 
   screen = player.screen()
-  (order, points) = (player.app.kitchen.orders[turn], points_for(player, made, turn))
+  (order, points) = (player.app.kitchen.orders[customer], points_for(player, made, customer))
   measures = Measures.of(made.cells)
-  expect screen.contains("{order.dish.title} for {order.customer}")
+  expect screen.contains("{order.dish.title} for {order.name}")
   expect screen.contains("{star_row(points)}  {points} points")
   for (reading, faults) in score_card(order.dish, measures) {
     cost = faults.sum(fault => fault.cost(order.dish, measures))
@@ -96,9 +96,9 @@ test "a puddle is sent back, with what each fault cost" {
 
 test "each dosa is shown as it was made, with its own order and score card" {
   var player = Player.at_breakfast()
-  for turn in 0..6 {
+  for customer in 0..6 {
     made = player.cook_and_serve()
-    expect_review(edit player, made, turn)
+    expect_review(edit player, made, customer)
     player.play([:go_on])
   }
 
@@ -113,20 +113,20 @@ test "a good dosa of the wrong kind is judged against what was ordered" {
   var player = Player.at_breakfast()
   _ = cook.make(edit player.app.kitchen, :paper)
   made = copy player.app.kitchen.plates[0].dosa
-  expect_review(edit player, made, turn: 0)
+  expect_review(edit player, made, customer: 0)
   expect player.screen().contains("It's hanging off my plate!")
 }
 
 test "the order beside the griddle is the one that the dosa will be judged against" {
   var player = Player.at_breakfast()
-  for turn, order in copy player.app.kitchen.orders {
+  for customer, order in copy player.app.kitchen.orders {
     (width, crispness) = (order.dish.width, order.dish.crispness)
     waiting = player.screen()
     player.play([:pour])
     cooking = player.screen()
     for screen in [waiting, cooking] {
-      expect screen.contains("order {turn + 1} of 6")
-      expect screen.contains("{order.dish.title} for {order.customer}")
+      expect screen.contains("order {customer + 1} of 6")
+      expect screen.contains("{order.dish.title} for {order.name}")
       expect screen.contains("{width.name} ({width.centimeters} cm) and {crispness.name}")
     }
 
@@ -134,15 +134,15 @@ test "the order beside the griddle is the one that the dosa will be judged again
     expect cooking.contains(" 15/{width.centimeters} cm")
       and cooking.contains(" 0/{crispness.shade}")
     player.play([:serve, :go_on])
-    expect player.app.kitchen.plates[turn].order == order
+    expect player.app.kitchen.plates[customer].order == order
   }
 }
 
 test "the title bar adds up the stars and the points, once for each plate" {
   var player = Player.at_breakfast(), stars = 0, score = 0
-  for turn in 0..6 {
+  for customer in 0..6 {
     made = player.cook_and_serve()
-    points = points_for(player, made, turn)
+    points = points_for(player, made, customer)
     stars += star_row(points).count("★")
     score += points
     for action in [Action.serve, :go_on] {

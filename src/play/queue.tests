@@ -13,7 +13,7 @@ fn Player.keep_customers(edit self, count: Size) {
   edit kitchen = @app.kitchen
   for customer in 0..count {
     if customer >= 2 { cook.wait(edit kitchen, 250) }
-    while kitchen.turn() != customer { kitchen.choose_next() }
+    while kitchen.customer() != customer { kitchen.choose_next() }
     kitchen.pour()
     kitchen.bin()
   }
@@ -82,7 +82,7 @@ test "the score card shows the payment and the tip, and the queue waits while it
   player.play([:choose_next])
   player.wait(golden_ticks)
   player.play([:serve])
-  expect_review(edit player, copy player.app.kitchen.plates[0].dosa, turn: 1)
+  expect_review(edit player, copy player.app.kitchen.plates[0].dosa, customer: 1)
   card = player.screen()
   expect card.contains("99 points") and card.contains("takings 75 rupees")
   expect card.contains("Payment  50 rupees") and card.contains("Tip      25 rupees")
@@ -110,7 +110,7 @@ test "the tip is a rupee for the last whole second, and nothing a tick later" {
 test "a customer's seconds have the color of their name, and under ten, that of an urgent cue" {
   var player = Player.in_rush([:plain])
   player.medium = :true_color
-  names = player.app.kitchen.orders.map(order => order.customer)
+  names = player.app.kitchen.orders.map(order => order.name)
   player.wait(750)
   for name in names[..2] {
     expect player.color_of("10s", name) == player.color_of(name, name)
@@ -129,7 +129,7 @@ test "a customer's seconds have the color of their name, and under ten, that of 
 
 test "a queue of five fits 80 by 24 with any names, before and after the pour" {
   var player = Player.at_breakfast()
-  order = Order { customer: "Lakshmi", dish: each(Dish.all) }
+  order = Order { name: "Lakshmi", dish: each(Dish.all) }
   player.app.kitchen = Kitchen.rush_hour(List.filled(10, order))
   cook.wait(edit player.app.kitchen, 750)
   expect player.screen().contains("widen the spiral.") and not player.screen().contains("…")
@@ -190,7 +190,7 @@ test "however long the queue, and whoever is chosen, everyone's wish and seconds
   medium: Medium,
 ) {
   var player = Player.in_rush(), placed = cook.new_rush().orders
-  for turn, dish in dishes { placed[turn].dish = dish }
+  for customer, dish in dishes { placed[customer].dish = dish }
   player.app.kitchen = Kitchen.rush_hour(placed)
   player.medium = medium
   player.keep_customers(count)

@@ -36,20 +36,20 @@ pub fn queue(edit player: Player, is_crowded: Bool = false) -> Text {
   lines = player.screen().lines().map(line => Text(line))
   var entries = List<Text>()
   for row, line in lines {
-    for turn, order in player.app.kitchen.orders {
+    for customer, order in player.app.kitchen.orders {
       (dish, width) = (order.dish, order.dish.width)
       is_chosen = line.contains("> ")
       has_two_lines = is_chosen or not is_crowded
       title = if has_two_lines {
-        "{dish.title} for {order.customer}"
+        "{dish.title} for {order.name}"
       } else {
-        "{order.customer}: {width.name} and {dish.crispness.name}"
+        "{order.name}: {width.name} and {dish.crispness.name}"
       }
 
       (before, some(after)) = line.cut_text(title) else continue
       wish = "{width.name} ({width.centimeters} cm) and {dish.crispness.name}"
       expect before.ends_with("> ") == is_chosen and lines[row + 1].ends_with(wish) == has_two_lines
-      entries.push("{if is_chosen { ">" } else { "" }}{turn + 1}:{after.trim()}")
+      entries.push("{if is_chosen { ">" } else { "" }}{customer + 1}:{after.trim()}")
     }
   }
 

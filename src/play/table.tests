@@ -34,7 +34,7 @@ test "after breakfast, every plate is on the table and can be looked at again" {
   orders = player.app.kitchen.orders
   for order in orders { expect player.screen().contains(order.dish.title) }
   player.play([:select_previous, :select_previous, :select_next, :look_closer])
-  expect player.screen().contains("{orders[5].dish.title} for {orders[5].customer}")
+  expect player.screen().contains("{orders[5].dish.title} for {orders[5].name}")
   player.play([:go_back, :start_breakfast])
   expect player.screen().contains("order 1 of 6") and player.app.kitchen.orders != orders
 }
@@ -47,14 +47,14 @@ test "the table has each dosa once, in order, above its own name and score" {
     player.medium = medium
     screen = tiles.of_frame(player.frame())
     var corners = List<(Int, Int)>()
-    for turn, made in breakfast {
+    for customer, made in breakfast {
       places = shown.places_of(edit player, made, (columns, rows))
       expect places.size == 1
       (column, row) = places[0]
       corners.push((row, column))
       below = screen[row + rows..].map(line => tiles.words(line[column..][..columns]))
-      points = points_for(player, made, turn)
-      expect below[0] == player.app.kitchen.orders[turn].dish.title
+      points = points_for(player, made, customer)
+      expect below[0] == player.app.kitchen.orders[customer].dish.title
       expect below[1] == "{star_row(points)} {points}"
     }
 
@@ -65,10 +65,10 @@ test "the table has each dosa once, in order, above its own name and score" {
 test "a closer look is at the dosa that's highlighted on the table" {
   var player = Player.at_breakfast()
   breakfast = player.serve_breakfast()
-  for turn, made in breakfast {
-    expect tiles.highlighted(player.frame()) == player.app.kitchen.orders[turn].dish.title
+  for customer, made in breakfast {
+    expect tiles.highlighted(player.frame()) == player.app.kitchen.orders[customer].dish.title
     player.play([:look_closer])
-    expect_review(edit player, made, turn)
+    expect_review(edit player, made, customer)
     player.play([:go_back, :select_next])
   }
 }
@@ -107,13 +107,13 @@ test "a rush's table is in order of arrival, and each dosa can be looked at agai
 
   served = copy player.app.kitchen.plates
   player.play([:look_closer])
-  expect_review(edit player, served[1].dosa, turn: 0)
+  expect_review(edit player, served[1].dosa, customer: 0)
 
   // Nine places to the left is one to the right.
   player.play([:go_back])
   for _ in 0..9 { player.play([:select_previous]) }
   player.play([:look_closer])
-  expect_review(edit player, served[0].dosa, turn: 1)
+  expect_review(edit player, served[0].dosa, customer: 1)
   expect player.screen().contains("Tip      25 rupees")
 }
 
