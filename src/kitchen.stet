@@ -142,6 +142,11 @@ pub fn Kitchen.customer(self) -> Customer? {
 
 pub fn Kitchen.order(self) -> Order? { @orders[try @customer()] }
 
+// Nothing is on the griddle and nothing has been served, though a dosa may have been binned.
+pub fn Kitchen.is_at_start_of_breakfast(self) -> Bool {
+  @game is :breakfast and @stage is :waiting and @plates.is_empty()
+}
+
 pub fn Kitchen.is_finished(self) -> Bool {
   // A rush ends just when everyone has either had a plate or left, and nobody has done both.
   claim if @game is :rush(queue) {

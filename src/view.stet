@@ -1,11 +1,10 @@
-// What the screen shows, and what each key does.
+// What each screen shows. controls.stet says what the keys do.
 import extra/term_ui as ui
-import extra/tui { Key, Style }
+import extra/tui { Style }
 import ./app { App }
-import ./griddle { Flame }
+import ./controls
 import ./heat
 import ./kitchen { Kitchen, Plate }
-import ./ladle { Adjustment }
 import ./orders { Customer, customers_at_breakfast }
 import ./picture { Medium, Picture }
 import ./scenes
@@ -22,38 +21,41 @@ const gutter = 2
 const min_picture_columns = 43
 const max_picture_columns = 2 * min_picture_columns
 
-// This runs again after every key or timer, so it changes the state only inside a handler. Keeping
-// time is the exception, since it has to come before each key and does no harm if it's repeated.
+// Catches up with the clock, draws the screen and handles any key. This runs several times for each
+// key or timer, so the catching up has to do no harm if it's repeated.
 pub fn show(edit app: App, medium: Medium) {
   ui.with_size((columns, rows) => {
     fits_terminal = columns >= min_columns and rows >= min_rows
     app.keep_time(ui.elapsed(), fits_terminal)
+    app.show_table_if_everyone_has_gone()
+
+    // The timer only makes this run again, so that it keeps time.
+    if app.is_time_running() { _ = ui.every("tick", heat.tick) }
+
     if fits_terminal {
-      page(edit app, medium)
+      page(app, medium)
     } else {
       ui.text(
         "The game is paused until the terminal is at least {min_columns} by {min_rows}. Press q to quit."
       )
     }
 
-    if is_letter_pressed('q') {
-      if app.is_time_running() { app.screen = :paused } else { ui.quit() }
-    }
+    controls.handle_keys(edit app, fits_terminal)
   })
 }
 
-fn page(edit app: App, medium: Medium) {
+fn page(app: App, medium: Medium) {
   ui.column(height: :fill, padding: (1, 0), style: styles.page, () => {
     title_bar(app)
     match app.screen {
       :kitchen => match app.kitchen.stage {
-        :waiting => waiting_screen(edit app, medium)
-        :cooking(_) => cooking_screen(edit app, medium)
-        :served => served_screen(edit app, medium)
+        :waiting => waiting_screen(app.kitchen, medium)
+        :cooking(_) => cooking_screen(app.kitchen, medium)
+        :served => served_screen(app.kitchen, medium)
       }
-      :paused => paused_screen(edit app, medium)
-      :summary => summary_screen(edit app, medium)
-      :close_up => close_up_screen(edit app, medium)
+      :paused => paused_screen(app.kitchen, medium)
+      :table => table_screen(app, medium)
+      :close_up => close_up_screen(app, medium)
     }
   })
 }
@@ -84,7 +86,7 @@ fn breakfast_status(kitchen: Kitchen) {
 
 fn rush_status(app: App) {
   kitchen = app.kitchen
-  is_over = app.screen is :summary | :close_up
+  is_over = app.screen is :table | :close_up
   ui.label(if is_over { "the rush is over" } else { "rush hour" }, style: styles.quiet)
   ui.spacer()
   if not is_over and kitchen.stage is not :served {
@@ -95,41 +97,36 @@ fn rush_status(app: App) {
   if is_over { ui.label("best {sidebar.rupees(app.best_takings)}") }
 }
 
-fn waiting_screen(edit app: App, medium: Medium) {
-  live_griddle(edit app, medium)
-  if app.kitchen.game is :rush(_) {
-    pouring = if app.kitchen.order() is none { "" } else { "Space pour   Tab choose   " }
-    key_line("{pouring}↓ press  ↑ ease   1 2 3 flame   p pause")
-    if ui.is_pressed(:tab) { app.kitchen.choose_next() }
-  } else if app.kitchen.plates.is_empty() {
-    key_line("Space pour   ↓ press  ↑ ease   p pause   r rush hour")
-    if is_letter_pressed('r') { app.start_rush() }
-  } else {
-    key_line("Space pour   ↓ press  ↑ ease   p pause")
+fn waiting_screen(kitchen: Kitchen, medium: Medium) {
+  griddle(kitchen, medium)
+  match kitchen.game {
+    :breakfast => {
+      rush = if kitchen.is_at_start_of_breakfast() { "   r rush hour" } else { "" }
+      key_line("Space pour   ↓ press  ↑ ease   p pause{rush}")
+    }
+    :rush(_) => {
+      pouring = if kitchen.customer() is none { "" } else { "Space pour   Tab choose   " }
+      key_line("{pouring}↓ press  ↑ ease   1 2 3 flame   p pause")
+    }
   }
-
-  if ui.is_pressed(:char(' ')) { app.kitchen.pour() }
 }
 
-fn cooking_screen(edit app: App, medium: Medium) {
-  live_griddle(edit app, medium)
-  space = if app.kitchen.ladle.is_lifted { "lower" } else { "lift" }
+fn cooking_screen(kitchen: Kitchen, medium: Medium) {
+  griddle(kitchen, medium)
+  space = if kitchen.ladle.is_lifted { "lower" } else { "lift" }
+
+  // This line only just fits in 80 columns, so its gaps are narrower than the other lines'.
   key_line("→ out  ← in  ↓ press  ↑ ease  Space {space}  Enter serve  b bin  p pause", gap: 2)
-  if ui.is_pressed(:char(' ')) { app.kitchen.adjust(:lift_or_lower) }
-  if ui.is_pressed(:enter) { app.kitchen.serve() }
-  if is_letter_pressed('b') { app.kitchen.bin() }
 }
 
-fn paused_screen(edit app: App, medium: Medium) {
-  griddle(app.kitchen, medium)
+fn paused_screen(kitchen: Kitchen, medium: Medium) {
+  griddle(kitchen, medium)
   ui.label("Paused. Press p to go on, or q to quit.", style: styles.heading, align: :center)
-  if is_letter_pressed('p') { app.screen = :kitchen }
 }
 
-fn served_screen(edit app: App, medium: Medium) {
-  reviewed_plate(app.kitchen.plates[app.kitchen.plates.size - 1], medium)
-  key_line(if app.kitchen.is_finished() { "Space see the table" } else { "Space next order" })
-  if ui.is_pressed(:char(' ')) { app.go_on() }
+fn served_screen(kitchen: Kitchen, medium: Medium) {
+  reviewed_plate(kitchen.plates[kitchen.plates.size - 1], medium)
+  key_line(if kitchen.is_finished() { "Space see the table" } else { "Space next order" })
 }
 
 const plate_rows = 2
@@ -140,7 +137,7 @@ const table_margin = 6
 // Each place is at least as wide as the longest name of a dish.
 const caption_columns = 15
 
-fn summary_screen(edit app: App, medium: Medium) {
+fn table_screen(app: App, medium: Medium) {
   count = app.kitchen.orders.size
   per_row = count / plate_rows
   caption_rows = match app.kitchen.game {
@@ -167,14 +164,6 @@ fn summary_screen(edit app: App, medium: Medium) {
 
   if app.kitchen.binned > 0 { ui.label("{app.kitchen.binned} in the bin", align: :center) }
   key_line("← → choose   Enter look closer   n new breakfast   r rush hour")
-  if ui.is_pressed(:left) or is_letter_pressed('a') { app.move_selection(-1) }
-  if ui.is_pressed(:right) or is_letter_pressed('d') { app.move_selection(1) }
-  if app.kitchen.plate_for(app.selected_customer) is not none and ui.is_pressed(:enter) {
-    app.screen = :close_up
-  }
-
-  if is_letter_pressed('n') { app.start_breakfast() }
-  if is_letter_pressed('r') { app.start_rush() }
 }
 
 // One customer's place at the table, which has an empty leaf if they left.
@@ -201,37 +190,14 @@ fn place(kitchen: Kitchen, customer: Customer, is_selected: Bool, rows: Size, me
   })
 }
 
-fn close_up_screen(edit app: App, medium: Medium) {
+fn close_up_screen(app: App, medium: Medium) {
   plate = app.kitchen.plate_for(app.selected_customer) else panic("the leaf is empty")
   reviewed_plate(plate, medium)
   key_line("Space back to the table")
-  if ui.is_pressed(:char(' ')) or ui.is_pressed(:escape) { app.screen = :summary }
 }
 
 fn reviewed_plate(plate: Plate, medium: Medium) {
   picture_beside(() => scenes.plate(plate.dosa.cells), medium, () => sidebar.review(plate))
-}
-
-const ladle_keys: List<(Key, Char, Adjustment)> = [
-  (:right, 'd', :widen),
-  (:left, 'a', :narrow),
-  (:down, 's', :press_harder),
-  (:up, 'w', :ease_off),
-]
-
-const flame_keys: List<(Char, Flame)> = [('1', :low), ('2', :medium), ('3', :high)]
-
-fn live_griddle(edit app: App, medium: Medium) {
-  griddle(app.kitchen, medium)
-  _ = ui.every("tick", heat.tick)  // This runs the view again, which keeps time.
-  if is_letter_pressed('p') { app.screen = :paused }
-  for (arrow, letter, adjustment) in ladle_keys {
-    if ui.is_pressed(arrow) or is_letter_pressed(letter) { app.kitchen.adjust(adjustment) }
-  }
-
-  for (digit, flame) in flame_keys {
-    if ui.is_pressed(:char(digit)) { app.kitchen.set_flame(flame) }
-  }
 }
 
 fn griddle(kitchen: Kitchen, medium: Medium) {
@@ -256,11 +222,7 @@ fn picture_beside(paint: fn() -> Picture, medium: Medium, text: fn()) {
   })
 }
 
+// `gap` is the space before "q quit", which matches that between the other keys.
 fn key_line(keys: Str, gap: Size = 3) {
   ui.label("{keys}{" ".repeat(gap)}q quit", style: styles.quiet, align: :center)
-}
-
-// A letter works with Caps Lock on, too.
-fn is_letter_pressed(letter: Char) -> Bool {
-  ui.is_pressed(:char(letter)) or ui.is_pressed(:char(letter.upper_ascii()))
 }
