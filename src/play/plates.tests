@@ -1,6 +1,7 @@
 // A plate on show, with its picture, its score card and the customer's remark.
 import /src/cook
 import /src/dosa { Dosa }
+import /src/kitchen { Kitchen }
 import /src/measure { Measures }
 import /src/orders { Customer, Dish }
 import /src/picture { Medium }
@@ -84,6 +85,19 @@ test "a good dosa is shown with its browning, its stars and some praise" {
   expect screen.contains("★★★") and screen.contains("Tears    none")
   expect screen.contains(cook.order(player.app.kitchen).dish.crispness.praise)
   expect screen.count("=") + screen.count("+") + screen.count("*") > 200
+}
+
+test "README.md's first dosa gets three stars, whichever medium dish is ordered" {
+  var player = Player.at_breakfast(), placed = copy player.app.kitchen.orders
+  placed[0].dish = each(Dish.home, :plain, :mysore)
+  player.app.kitchen = Kitchen.breakfast(placed)
+  player.spiral(:medium, beat: each(7, 8, 10))
+  while not player.screen().contains("It's ready. Serve it!") { player.wait(5) }
+
+  // A person takes a moment to react.
+  player.wait(10)
+  player.play([:serve])
+  expect player.screen().contains("★★★")
 }
 
 test "a puddle is sent back, with what each fault cost" {
