@@ -252,7 +252,6 @@ pub proof fn a_low_drag_spares_the_batter(
   } by {
     steps = ticks * steps_per_tick + step
     steps_add_up(ladle, ticks * steps_per_tick, step)
-    prove (steps - 1) / steps_per_tick == ticks
     prove if tears(ladle.after(steps), spot, cell) {
       dosa.could_tear_under(ladle.after(steps), (steps - 1) / steps_per_tick, iron)
     }

@@ -89,7 +89,10 @@ fn piece_around(cells: [Cell], start: Spot, edit is_found: [Bool]) -> List<Spot>
   var piece: List<Spot> = [start], searched = 0
   is_found[start] = true
   while searched < piece.size {
+    // The front of the piece has been searched.
     invariant 0 <= searched <= piece.size
+
+    // The piece only ever grows from its start.
     invariant piece.size > 0 and piece[0] == start
     invariant holds_together(cells, piece)
     invariant every spot: Spot { is_found[spot] == ((old is_found)[spot] or piece.has(spot)) }
@@ -100,6 +103,8 @@ fn piece_around(cells: [Cell], start: Spot, edit is_found: [Bool]) -> List<Spot>
     for done, side in Side.all {
       // These make the proof much quicker to find.
       invariant holds_together(cells, piece) and searched < piece.size and piece[searched] == here
+
+      // Any batter on the sides so far has been found.
       invariant every at in 0..done {
         if grid.neighbor(here, Side.all[at]) is some(spot) and is_sheet(cells, spot) {
           is_found[spot]
